@@ -1,0 +1,126 @@
+// Reads PPM files, in both the plain (P3) and the raw (P6) form.
+must not panic
+
+import ./image { Image, Length, MaxValue, Pixel }
+
+pub table Form | magic: Str {
+  plain        | "P3"
+  raw          | "P6"
+}
+
+pub data File { form: Form, image: Image }
+
+pub table Problem | message: LogLine {
+  not_ppm         | "it isn't a PPM file, which starts with P3 or P6 and then whitespace"
+  bad_width       | "the width has to be a whole number above 0"
+  bad_height      | "the height has to be a whole number above 0"
+  bad_max_value   | "the maximum value has to be a whole number from 1 to 65535"
+  too_few_pixels  | "it has too few pixels for its width and height"
+  too_many_pixels | "it has more data than its width and height call for"
+  bad_sample      | "a channel isn't a whole number from 0 to the maximum value"
+}
+
+// These include the vertical tab, which `is_space` leaves out.
+const whitespace = ascii_set_where(c => c == ' ' or 9 <= c <= 13)
+const line_ends = ascii_set("\r\n")
+const word_ends = ascii_set_where(c => c == ' ' or 9 <= c <= 13 or c == '#')
+
+// The part of a file that hasn't been read yet.
+type Reader { rest: [u8] }
+
+// Skips one whitespace byte, or one comment with its line end. Returns false if neither is next.
+fn Reader.skip_separator(edit self) -> Bool {
+  first = @rest.first() else return false
+  if first == '#' {
+    @rest = if @rest.find_in(line_ends) is some(end) {
+      @rest[end + 1..]
+    } else {
+      @rest[@rest.size..]
+    }
+  } else if whitespace.has(first) {
+    @rest = @rest[1..]
+  } else {
+    return false
+  }
+
+  true
+}
+
+fn Reader.skip_separators(edit self) {
+  while @skip_separator() {}
+}
+
+// Reads up to the next separator.
+fn Reader.word(edit self) -> [u8] {
+  end = @rest.find_in(word_ends) else @rest.size
+  word = @rest[..end]
+  @rest = @rest[end..]
+  word
+}
+
+// Returns none if the next word is missing, or is anything but decimal digits that fit in an Int.
+fn Reader.number(edit self) -> Int? {
+  @skip_separators()
+  @word().parse_digits(10)
+}
+
+fn Reader.length(edit self) -> Length? { Length.of(try @number()) }
+
+fn Reader.max_value(edit self) -> MaxValue? { MaxValue.of(try @number()) }
+
+fn is_two_bytes_wide(max_value: MaxValue) -> Bool { max_value > 255 }
+
+inline fn Reader.sample(edit self, form: Form, max_value: MaxValue) -> u16 {
+  claim if succeeds { result <= max_value }
+
+  var level = 0
+  if form is :plain {
+    @skip_separators()
+    if @rest.is_empty() { fail Problem.too_few_pixels }
+    level = @number() else fail Problem.bad_sample
+  } else if is_two_bytes_wide(max_value) {
+    level = @rest.be16(0) else fail Problem.too_few_pixels
+    @rest = @rest[2..]
+  } else {
+    level = @rest.first() else fail Problem.too_few_pixels
+    @rest = @rest[1..]
+  }
+
+  if not (0 <= level <= max_value) { fail Problem.bad_sample }
+  u16(level)
+}
+
+fn Reader.row(edit self, form: Form, width: Length, max_value: MaxValue) -> List<Pixel> {
+  claim if succeeds { image.is_well_formed_row(width, max_value, result) }
+
+  // The row grows as it's read, so a header that lies about the width can't use up memory.
+  var row = List<Pixel>()
+  row.reserve(min(width, @rest.size))
+  for _ in 0..width {
+    red = @sample(form, max_value)
+    green = @sample(form, max_value)
+    blue = @sample(form, max_value)
+    row.push([red, green, blue])
+  }
+
+  row
+}
+
+pub fn decode(bytes: [u8]) -> File {
+  var reader = Reader { rest: bytes }
+  magic = reader.word()
+  form = Form.all.first_where(each_form => each_form.magic.bytes == magic) else fail Problem.not_ppm
+  width = reader.length() else fail Problem.bad_width
+  height = reader.length() else fail Problem.bad_height
+  max_value = reader.max_value() else fail Problem.bad_max_value
+
+  // Only one separator ends the header, since a raw pixel may look like another.
+  _ = reader.skip_separator()
+
+  var rows = List<List<Pixel>>()
+  for _ in 0..height { rows.push(reader.row(form, width, max_value)) }
+  if form is :plain { reader.skip_separators() }
+  if not reader.rest.is_empty() { fail Problem.too_many_pixels }
+
+  File { form, image: Image(width, height, max_value, rows) }
+}
