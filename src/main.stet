@@ -2,17 +2,33 @@ import cli
 import io
 import ./ppm
 
-// Checks a PPM photo.
-data Options { input: cli.File }
+// Copies a PPM photo.
+data Options {
+  input: cli.File,  // the photo to read
+  out: cli.File,    // where to save the new photo
+}
 
-Options is cli.Cli { input as "INPUT" }
+Options is cli.Cli { input as "INPUT", out as "-o --out FILE" }
+
+type WouldOverwriteInput {}
+
+fn run(options: Options) {
+  input = options.input.path()
+  output = options.out.path()
+  if io.is_same_file(input, output) { fail WouldOverwriteInput {} }
+
+  original = ppm.decode(io.read(input))
+  io.save(output, ppm.encode(original.form, original.image))
+}
 
 fn main() -> u8 {
   options = cli.read<Options>("film-grain") catch e { return cli.report(e) }
-  input = options.input.path()
-  bytes = io.read(input) catch e { return io.report(2, "film-grain: {e}") }
-  _ = ppm.decode(bytes) catch problem {
-    return io.report(1, "film-grain: {options.input}: {problem.message}")
+  run(options) catch e {
+    return match e {
+      ppm.Problem(problem) => io.report(1, "film-grain: {options.input}: {problem.message}")
+      WouldOverwriteInput(_) => io.report(2, "film-grain: --out names the input photo")
+      io.Error(reason) => io.report(2, "film-grain: {reason}")
+    }
   }
 
   0

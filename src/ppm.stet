@@ -1,4 +1,4 @@
-// Reads PPM files, in both the plain (P3) and the raw (P6) form.
+// Reads and writes PPM files, in both the plain (P3) and the raw (P6) form.
 must not panic
 
 import ./image { Image, Length, MaxValue, Pixel }
@@ -123,4 +123,40 @@ pub fn decode(bytes: [u8]) -> File {
   if not reader.rest.is_empty() { fail Problem.too_many_pixels }
 
   File { form, image: Image(width, height, max_value, rows) }
+}
+
+// The plain form allows 70 characters on a line, and a pixel takes up to 18.
+const pixels_per_line = 3
+
+fn add_plain_row(edit bytes: List<u8>, row: [Pixel]) {
+  for line in row.chunks(pixels_per_line) {
+    for at, pixel in line {
+      if at > 0 { bytes.push(' ') }
+      bytes.extend("{pixel[0]} {pixel[1]} {pixel[2]}")
+    }
+
+    bytes.push('\n')
+  }
+}
+
+fn add_raw_row(edit bytes: List<u8>, row: [Pixel], max_value: MaxValue) {
+  proved require image.is_well_formed_row(row.size, max_value, row)
+
+  for pixel in row {
+    for level in pixel {
+      if is_two_bytes_wide(max_value) { bytes.put_be16(level) } else { bytes.push(u8(level)) }
+    }
+  }
+}
+
+pub fn encode(form: Form, photo: Image) -> List<u8> {
+  var bytes = "{form.magic}\n{photo.width} {photo.height}\n{photo.max_value}\n".into_bytes()
+  for row in photo.rows {
+    match form {
+      :plain => add_plain_row(edit bytes, row)
+      :raw => add_raw_row(edit bytes, row, photo.max_value)
+    }
+  }
+
+  bytes
 }

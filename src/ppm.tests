@@ -1,3 +1,5 @@
+import ./samples { SmallLength }
+
 fn rows_of(bytes: [u8]) -> List<List<Pixel>> { decode(bytes).image.rows }
 
 fn raw(header: Str, raster: [u8]) -> List<u8> { concat([header, raster]) }
@@ -82,4 +84,30 @@ test "a channel has to be a number from 0 to the maximum value" {
   expect decode("P3 1 1 15 0 {each("16", "65536", "-1", "x", "1.5")} 0") fails :bad_sample
   expect decode(raw("P6 1 1 15\n", [0, 16, 0])) fails :bad_sample
   expect decode(raw("P6 1 1 256\n", [0, 0, 0, 0, 1, 1])) fails :bad_sample
+}
+
+test "writes each form" {
+  photo = decode("P3 4 1 300 1 2 3 4 5 6 7 8 9 10 11 300").image
+  expect encode(:plain, photo) == "P3\n4 1\n300\n1 2 3 4 5 6 7 8 9\n10 11 300\n".bytes
+  expect encode(:raw, decode("P3 1 1 255 97 98 99").image) == "P6\n1 1\n255\nabc".bytes
+  expect encode(:raw, decode("P3 1 1 256 256 1 2").image)
+    == raw("P6\n1 1\n256\n", [1, 0, 0, 1, 0, 2])
+}
+
+test "no plain line is longer than 70 characters" {
+  white = samples.painted(20, 2, 65535, (_, _) => [65535; 3])
+  expect encode(:plain, white).split('\n').all(line => line.size <= 70)
+}
+
+test "what's written reads back the same" (
+  form: Form,
+  width: SmallLength,
+  height: SmallLength,
+  max_value: MaxValue,
+  seed: u64,
+) {
+  photo = samples.speckled(width, height, max_value, seed)
+  file = decode(encode(form, photo))
+  expect (file.form, file.image.max_value) == (form, max_value)
+  expect file.image.rows == photo.rows
 }

@@ -19,9 +19,14 @@ expect_text() {
 }
 
 printf 'P3 1 1 255 1 2 3' > in
-expect_exit 0 "$PROGRAM" in
+expect_exit 0 "$PROGRAM" in -o new
+expect_text new '1 2 3'
 
-expect_exit 2 "$PROGRAM" missing
+ln -s in link
+expect_exit 2 "$PROGRAM" in -o link
+expect_text err 'names the input photo'
+
+expect_exit 2 "$PROGRAM" missing -o new
 expect_text err 'no such file or folder'
 
 expect_exit 0 "$PROGRAM" --help
