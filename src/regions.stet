@@ -1,0 +1,48 @@
+// Cuts a photo into squares, and measures their brightness.
+import ./color
+import ./image { Image }
+
+// The side of a whole region, in pixels.
+pub type Side = Int where 1 <= it <= max_side
+
+pub const max_side = 256
+
+// Regions are on a grid from the top left corner, and those at the far edges are cut short.
+pub data Region { left: Size, top: Size, width: Side, height: Side }
+
+pub fn columns(photo: Image, side: Side) -> Int { photo.width.ceil_div(side) }
+
+pub fn rows(photo: Image, side: Side) -> Int { photo.height.ceil_div(side) }
+
+pub fn at(photo: Image, side: Side, column: Int, row: Int) -> Region {
+  require 0 <= column < columns(photo, side), 0 <= row < rows(photo, side)
+
+  left = column * side
+  top = row * side
+  Region { left, top, width: min(side, photo.width - left), height: min(side, photo.height - top) }
+}
+
+// In levels.
+fn Region.mean_brightness(self, photo: Image) -> F64 {
+  var total = color.gray(0.0)
+  for row in photo.rows[@top..@top + @height] {
+    for pixel in row[@left..@left + @width] { total += color.of(pixel) }
+  }
+
+  total.luminance() / F64(@width * @height)
+}
+
+// The largest change in any region's mean brightness, in levels.
+pub fn largest_shift(before: Image, after: Image, side: Side) -> F64 {
+  require before.width == after.width, before.height == after.height
+
+  var largest = 0.0
+  for row in 0..rows(before, side) {
+    for column in 0..columns(before, side) {
+      region = at(before, side, column, row)
+      largest = max(largest, (region.mean_brightness(after) - region.mean_brightness(before)).abs())
+    }
+  }
+
+  largest
+}
