@@ -6,6 +6,12 @@ pub spec fn is_unclipped(before: Int, after: Int, max_value: Int) -> Bool {
   0 <= after <= max_value and (before == max_value or after != max_value)
 }
 
+pub spec fn is_balanced(before: [u16], after: [u16], max_value: Int) -> Bool {
+  after.size == before.size
+    and after.sum() == before.sum()
+    and every at in 0..before.size { is_unclipped(before[at], after[at], max_value) }
+}
+
 // Scales the amounts down until they add up to `target`. What's lost in rounding one is carried to
 // the next, so the total is exact.
 fn scaled_down(amounts: [u16], target: Int) -> List<u16> {
@@ -46,8 +52,7 @@ pub fn apply(levels: [u16], changes: [F64], max_value: MaxValue) -> List<u16> {
   require changes.size == levels.size
   proved require every level in levels { level <= max_value }
 
-  claim result.size == levels.size and result.sum() == levels.sum()
-  claim every at in 0..levels.size { is_unclipped(levels[at], result[at], max_value) }
+  claim is_balanced(levels, result, max_value)
 
   count = levels.size
   wanted_rises =

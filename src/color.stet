@@ -1,4 +1,4 @@
-import ./image { Pixel }
+import ./image { Channel, Pixel }
 
 // A color, or a change to one, in levels that needn't be whole.
 pub data Color { red: F64, green: F64, blue: F64 }
@@ -10,6 +10,8 @@ pub fn gray(level: F64) -> Color { Color { red: level, green: level, blue: level
 pub fn of(pixel: Pixel) -> Color {
   Color { red: F64(pixel[0]), green: F64(pixel[1]), blue: F64(pixel[2]) }
 }
+
+pub fn Color.level(self, channel: Channel) -> F64 { [@red, @green, @blue][channel] }
 
 // Uses the weights of BT.709, which is the color space of PPM.
 pub fn Color.luminance(self) -> F64 { 0.2126 * @red + 0.7152 * @green + 0.0722 * @blue }

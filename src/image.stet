@@ -8,6 +8,9 @@ pub type Length = Size where it >= 1
 // The levels of the red, green and blue channels.
 pub type Pixel = [u16; 3]
 
+// An index into a pixel.
+pub type Channel = Int where 0 <= it <= 2
+
 pub type Image {
   pub readonly width: Length,
   pub readonly height: Length,

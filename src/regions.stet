@@ -1,6 +1,6 @@
 // Cuts a photo into squares, and measures their brightness.
 import ./color
-import ./image { Image }
+import ./image { Channel, Image }
 
 // The side of a whole region, in pixels.
 pub type Side = Int where 1 <= it <= max_side
@@ -20,6 +20,13 @@ pub fn at(photo: Image, side: Side, column: Int, row: Int) -> Region {
   left = column * side
   top = row * side
   Region { left, top, width: min(side, photo.width - left), height: min(side, photo.height - top) }
+}
+
+// One channel of a region's pixels, row by row.
+pub fn Region.levels(self, photo: Image, channel: Channel) -> List<u16> {
+  require @left + @width <= photo.width, @top + @height <= photo.height
+
+  List.filled_by(@width * @height, i => photo.rows[@top + i / @width][@left + i % @width][channel])
 }
 
 // In levels.

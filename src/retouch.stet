@@ -1,0 +1,124 @@
+// Changes a whole photo, a region at a time. This is where the rules about the new photo are kept.
+part proofs/retouch
+
+import parallel
+import ./balance
+import ./color { Color }
+import ./image { Channel, Image, Pixel }
+import ./regions { Region, Side }
+
+// The photo keeps its size and its maximum value, and no channel is newly at that maximum.
+pub spec fn is_unclipped(before: Image, after: Image) -> Bool {
+  after.width == before.width
+    and after.height == before.height
+    and after.max_value == before.max_value
+    and every y in 0..before.height {
+      every x in 0..before.width {
+        every channel in 0..3 {
+          balance.is_unclipped(
+            before.rows[y][x][channel],
+            after.rows[y][x][channel],
+            before.max_value,
+          )
+        }
+      }
+    }
+}
+
+// Each region has the same total of red, of green and of blue, and so the same mean brightness.
+pub spec fn keeps_totals(before: Image, after: Image, side: Side) -> Bool {
+  every row in 0..regions.rows(before, side) {
+    every column in 0..regions.columns(before, side) {
+      every channel in 0..3 {
+        regions.at(before, side, column, row).levels(after, channel).sum()
+          == regions.at(before, side, column, row).levels(before, channel).sum()
+      }
+    }
+  }
+}
+
+// The new levels of one region, for each channel.
+type Patch = List<List<u16>>
+
+spec fn is_balanced(patch: Patch, photo: Image, region: Region) -> Bool {
+  patch.size == 3 and every channel in 0..3 {
+    balance.is_balanced(region.levels(photo, channel), patch[channel], photo.max_value)
+  }
+}
+
+spec fn are_balanced(patches: [List<Patch>], photo: Image, side: Side) -> Bool {
+  patches.size == regions.rows(photo, side) and every row in 0..patches.size {
+    patches[row].size == regions.columns(photo, side) and every column in 0..patches[row].size {
+      is_balanced(patches[row][column], photo, regions.at(photo, side, column, row))
+    }
+  }
+}
+
+fn balanced_patch(photo: Image, region: Region, changes: [Color]) -> Patch {
+  claim is_balanced(result, photo, region)
+
+  List.filled_by(3, channel => {
+    balance.apply(
+      region.levels(photo, channel),
+      changes.map(change => change.level(channel)),
+      photo.max_value,
+    )
+  })
+}
+
+fn pixel_at(photo: Image, side: Side, patches: [List<Patch>], x: Int, y: Int) -> Pixel {
+  region = regions.at(photo, side, x / side, y / side)
+  patch = patches[y / side][x / side]
+  at = (y - region.top) * region.width + (x - region.left)
+  [patch[0][at], patch[1][at], patch[2][at]]
+}
+
+fn assemble(photo: Image, side: Side, patches: [List<Patch>]) -> Image {
+  proved require are_balanced(patches, photo, side)
+  claim is_unclipped(photo, result)
+  claim keeps_totals(photo, result, side)
+
+  rows = parallel.filled_by(
+    photo.height,
+    y => List.filled_by(photo.width, x => pixel_at(photo, side, patches, x, y)),
+  )
+  prove every y in 0..photo.height {
+    every x in 0..photo.width {
+      every channel in 0..3 {
+        balance.is_unclipped(photo.rows[y][x][channel], rows[y][x][channel], photo.max_value)
+      }
+    }
+  } by {
+    pixel_is_unclipped(photo, side, patches, x, y, channel)
+  }
+
+  after = Image(photo.width, photo.height, photo.max_value, rows)
+  prove is_assembled(after, photo, side, patches)
+  prove every row in 0..regions.rows(photo, side) {
+    every column in 0..regions.columns(photo, side) {
+      every channel in 0..3 {
+        regions.at(photo, side, column, row).levels(after, channel).sum()
+          == regions.at(photo, side, column, row).levels(photo, channel).sum()
+      }
+    }
+  } by {
+    region_keeps_total(after, photo, side, patches, column, row, channel)
+  }
+
+  after
+}
+
+// `changes` gives the change that's wanted for each pixel of a region, row by row.
+pub fn apply(photo: Image, side: Side, changes: pure fn(Region) -> List<Color>) -> Image {
+  claim is_unclipped(photo, result)
+  claim keeps_totals(photo, result, side)
+
+  patches = parallel.filled_by(regions.rows(photo, side), row => {
+    List.filled_by(regions.columns(photo, side), column => {
+      region = regions.at(photo, side, column, row)
+      balanced_patch(photo, region, changes(region))
+    })
+  })
+
+  assemble(photo, side, patches)
+}
