@@ -13,6 +13,15 @@ pub fn of(pixel: Pixel) -> Color {
 
 pub fn Color.level(self, channel: Channel) -> F64 { [@red, @green, @blue][channel] }
 
+pub fn Color.map(self, f: fn(F64) -> F64) -> Color {
+  Color { red: f(@red), green: f(@green), blue: f(@blue) }
+}
+
+// This is what `*` does with two colors.
+pub fn Color.times(self, other: Color) -> Color {
+  Color { red: @red * other.red, green: @green * other.green, blue: @blue * other.blue }
+}
+
 // Uses the weights of BT.709, which is the color space of PPM.
 pub fn Color.luminance(self) -> F64 { 0.2126 * @red + 0.7152 * @green + 0.0722 * @blue }
 

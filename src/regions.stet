@@ -7,19 +7,33 @@ pub type Side = Int where 1 <= it <= max_side
 
 pub const max_side = 256
 
-// Regions are on a grid from the top left corner, and those at the far edges are cut short.
 pub data Region { left: Size, top: Size, width: Side, height: Side }
 
 pub fn columns(photo: Image, side: Side) -> Int { photo.width.ceil_div(side) }
 
 pub fn rows(photo: Image, side: Side) -> Int { photo.height.ceil_div(side) }
 
+// Regions are on a grid from the top left corner, and those at the far edges are cut short.
 pub fn at(photo: Image, side: Side, column: Int, row: Int) -> Region {
   require 0 <= column < columns(photo, side), 0 <= row < rows(photo, side)
 
   left = column * side
   top = row * side
   Region { left, top, width: min(side, photo.width - left), height: min(side, photo.height - top) }
+}
+
+// The pixels within `radius` of one pixel, across and down.
+pub fn around(photo: Image, x: Int, y: Int, radius: Int) -> Region {
+  require 0 <= x < photo.width, 0 <= y < photo.height, 0 <= radius < max_side / 2
+
+  left = max(x - radius, 0)
+  top = max(y - radius, 0)
+  Region {
+    left,
+    top,
+    width: min(x + radius + 1, photo.width) - left,
+    height: min(y + radius + 1, photo.height) - top,
+  }
 }
 
 // One channel of a region's pixels, row by row.
@@ -30,7 +44,7 @@ pub fn Region.levels(self, photo: Image, channel: Channel) -> List<u16> {
 }
 
 // In levels.
-fn Region.mean_brightness(self, photo: Image) -> F64 {
+pub fn Region.mean_brightness(self, photo: Image) -> F64 {
   var total = color.gray(0.0)
   for row in photo.rows[@top..@top + @height] {
     for pixel in row[@left..@left + @width] { total += color.of(pixel) }

@@ -1,0 +1,81 @@
+// Works out the grain that a photo should get.
+import extra/perlin
+import ./color { Color }
+import ./curve { Curve, Percent }
+import ./image { Image }
+import ./regions { Region, Side }
+import ./retouch
+
+pub type GrainSize = F64
+  where it >= 1.0 and it.is_finite(), "has to be a number of pixels, 1 or more"
+
+pub data Film {
+  size: GrainSize,    // the width of a clump, in pixels
+  strength: Percent,  // the standard deviation, as a share of the maximum value
+  curve: Curve,
+  seed: u64,
+}
+
+// A region holds several grains, or keeping its mean would cancel them.
+pub fn Film.region_side(self) -> Side { (8.0 * @size).ceil().to_int_clamped(16, regions.max_side) }
+
+// This was measured, and changes with the octaves and the gain below.
+const noise_deviation = 0.31
+
+// Noise with a mean of 0 and a standard deviation of 1. One octave alone looks like a regular maze,
+// so this mixes clumps that are larger and smaller than the grain size in equal parts.
+fn Film.noise(self, x: Int, y: Int) -> F64 {
+  clumps = perlin.Noise { grid_spacing: 3.3 * @size, seed: @seed, octaves: 3, gain: 1.0 }
+  clumps.sample(F64(x), F64(y)) / noise_deviation
+}
+
+// Luminance is averaged over this many pixels in each direction, so that grain follows the tone of
+// an area and not the noise that a scan already has.
+const luminance_radius = 2
+
+// Few grains are more than this many standard deviations from the mean.
+const peak_deviations = 2.5
+
+// The standard deviation of the grain in each channel of a pixel. It fades out near black and near
+// the maximum, where grain would be cut off on one side and leave flat spots.
+fn Film.amplitude(self, photo: Image, x: Int, y: Int) -> Color {
+  full = F64(photo.max_value)
+  luminance = regions.around(photo, x, y, luminance_radius).mean_brightness(photo) / full
+  wanted = full * @strength / 100.0 * @curve.share_at(luminance)
+  color.of(photo.rows[y][x])
+    .map(level => min(wanted, max(min(level, full - 1.0 - level), 0.0) / peak_deviations))
+}
+
+// Is largest in the middle of a span, and falls toward 0 at both ends.
+fn taper(offset: Int, length: Int) -> F64 { (F64(offset) + 0.5) * (F64(length - offset) - 0.5) }
+
+// The grain for each pixel of a region, row by row, adding up to 0. The correction is
+// tapered, since an even one would show as a step at the region's edge.
+fn Film.changes(self, photo: Image, region: Region) -> List<Color> {
+  var changes = List<Color>(), weights = List<Color>()
+  var excess = color.gray(0.0), total_weight = color.gray(0.0)
+  for down in 0..region.height {
+    for across in 0..region.width {
+      (x, y) = (region.left + across, region.top + down)
+      amplitude = @amplitude(photo, x, y)
+      change = amplitude * @noise(x, y)
+      weight = amplitude * taper(across, region.width) * taper(down, region.height)
+      changes.push(change)
+      weights.push(weight)
+      excess += change
+      total_weight += weight
+    }
+  }
+
+  // A channel with no weight anywhere has no grain to correct.
+  correction = excess * total_weight.map(total => if total > 0.0 { 1.0 / total } else { 0.0 })
+  for at, weight in weights { changes[at] -= correction * weight }
+  changes
+}
+
+pub fn add(photo: Image, film: Film) -> Image {
+  claim retouch.is_unclipped(photo, result)
+  claim retouch.keeps_totals(photo, result, film.region_side())
+
+  retouch.apply(photo, film.region_side(), region => film.changes(photo, region))
+}

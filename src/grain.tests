@@ -1,0 +1,111 @@
+import ./image { MaxValue }
+import ./samples { SmallLength }
+
+const even_curve = Curve { shadows: 100.0, midtones: 100.0, highlights: 100.0 }
+const usual = Film { size: 2.0, strength: 4.0, curve: even_curve, seed: 0 }
+
+fn flat(level: u16, max_value: MaxValue = 255) -> Image {
+  samples.painted(96, 96, max_value, (_, _) => [level; 3])
+}
+
+// The root mean square of what's been added to a flat photo's green channel, in levels.
+fn deviation(level: u16, film: Film, max_value: MaxValue = 255) -> F64 {
+  pixels = add(flat(level, max_value), film).rows.flat_map(row => row)
+  (F64(pixels.sum(pixel => (Int(pixel[1]) - level).pow(2))) / F64(pixels.size)).sqrt()
+}
+
+// The mean difference between the pixels in these columns and those to their left, in levels.
+fn roughness(photo: Image, columns: [Int]) -> F64 {
+  total = photo.rows.sum(row => columns.sum(x => (Int(row[x][1]) - row[x - 1][1]).abs()))
+  F64(total) / F64(photo.height * columns.size)
+}
+
+// Checks the spec's rules in its own words, without the code's regions or its luminance.
+fn expect_rules(before: Image, after: Image, side: Int) {
+  expect (after.width, after.height, after.max_value)
+    == (before.width, before.height, before.max_value)
+  var shifts = Map<(Int, Int), Int>()
+  for y, row in after.rows {
+    for x, pixel in row {
+      for channel, weight in [2126, 7152, 722] {
+        was = before.rows[y][x][channel]
+        expect pixel[channel] < before.max_value or pixel[channel] == was
+        shifts.get_or_insert((x / side, y / side), 0) += weight * (Int(pixel[channel]) - was)
+      }
+    }
+  }
+
+  expect shifts.all((_, shift) => shift == 0)
+}
+
+test "the rules hold for any photo and any film" (
+  width: SmallLength,
+  height: SmallLength,
+  max_value: MaxValue,
+  film: Film,
+) {
+  photo = samples.speckled(width, height, max_value, film.seed)
+  expect_rules(photo, add(photo, film), film.region_side())
+}
+
+test "the rules hold at the extremes" {
+  photo = samples.speckled(33, 17, each(1, 2, 3, 255, 256, 65535), 1)
+  film = Film { ..usual, size: each(1.0, 2.1, 40.0, F64.max_value()), strength: 100.0 }
+  expect_rules(photo, add(photo, film), film.region_side())
+}
+
+test "a region is 8 grains wide, from 16 to 256 pixels" {
+  sizes: List<GrainSize> = [1.0, 2.0, 2.1, 32.0, 1000.0]
+  expect sizes.map(size => Int(Film { ..usual, size }.region_side())) == [16, 16, 17, 256, 256]
+}
+
+test "the strength is the grain's standard deviation, at any size and depth" {
+  film = Film { ..usual, size: each(1.0, 2.0, 4.0), strength: each(2.0, 10.0) }
+  max_value: MaxValue = each(255, 65535)
+  percent = 100.0 * deviation(u16(max_value / 2), film, max_value) / F64(max_value)
+  expect 0.93 < percent / film.strength < 1.07
+}
+
+test "the curve sets the grain of each tone" {
+  film = Film { ..usual, curve: Curve { shadows: 25.0, midtones: 50.0, highlights: 100.0 } }
+  (level, share) = each((40, 0.25), (128, 0.5), (215, 1.0))
+  expect 0.93 < deviation(u16(level), film) / (0.04 * 255.0 * share) < 1.07
+}
+
+test "grain follows the luminance around a pixel, and not the pixel's own" {
+  checkers =
+    samples.painted(32, 32, 255, (x, y) => if (x + y) % 2 == 0 { [30; 3] } else { [225; 3] })
+  film = Film { ..usual, curve: Curve { shadows: 0.0, midtones: 100.0, highlights: 0.0 } }
+  expect add(checkers, film).rows != checkers.rows
+  expect deviation(each(30, 225), film) == 0.0
+}
+
+test "larger grain varies more slowly" {
+  columns = List.filled_by(95, x => x + 1)
+  sizes: List<GrainSize> = [1.0, 3.0, 9.0]
+  steps = sizes.map(size => roughness(add(flat(128), Film { ..usual, size }), columns))
+
+  // At a size of 1, neighbors are already unrelated, so the first ratio can't be as large.
+  expect steps[0] > 1.25 * steps[1] and steps[1] > 2.0 * steps[2]
+}
+
+test "the edges of regions don't show, even when the correction is large" {
+  photo = samples.painted(512, 64, 65535, (_, _) => [32768; 3])
+  grainy = add(photo, Film { ..usual, size: 200.0 })
+  expect roughness(grainy, [256]) < 3.0 * roughness(grainy, [254, 255, 257, 258])
+}
+
+test "a gray photo stays gray" {
+  ramp = samples.painted(64, 20, 255, (x, _) => [u16(4 * x); 3])
+  for row in add(ramp, usual).rows { expect row.all(pixel => pixel[0] == pixel[1] == pixel[2]) }
+}
+
+test "a strength of 0 changes nothing, and nor does grain on black or white" {
+  expect deviation(128, Film { ..usual, strength: 0.0 }) == 0.0
+  expect deviation(each(0, 255), Film { ..usual, strength: 100.0 }) == 0.0
+}
+
+test "the seed chooses the pattern" {
+  expect add(flat(128), usual).rows == add(flat(128), usual).rows
+  expect add(flat(128), usual).rows != add(flat(128), Film { ..usual, seed: 1 }).rows
+}
