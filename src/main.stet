@@ -1,14 +1,28 @@
 import cli
 import io
+import ./curve { Curve, Percent }
+import ./grain { Film, GrainSize }
 import ./ppm
+import ./regions
 
-// Copies a PPM photo.
+// Adds film grain to a PPM photo, without changing any region's brightness or clipping highlights.
 data Options {
-  input: cli.File,  // the photo to read
-  out: cli.File,    // where to save the new photo
+  input: cli.File,          // the photo to read
+  out: cli.File,            // where to save the new photo
+  size: GrainSize = 2.0,    // the width of a clump of grain
+  strength: Percent = 4.0,  // the grain's standard deviation, out of full brightness
+  // the percentage of that strength in shadows, midtones and highlights
+  curve: Curve = curve.print_film,
+  seed: u64 = 0,  // another number gives another pattern
 }
 
-Options is cli.Cli { input as "INPUT", out as "-o --out FILE" }
+Options is cli.Cli {
+  input as "INPUT",
+  out as "-o --out FILE",
+  size as "--size PIXELS",
+  strength as "--strength PERCENT",
+  curve as "--curve S,M,H"
+}
 
 type WouldOverwriteInput {}
 
@@ -18,7 +32,21 @@ fn run(options: Options) {
   if io.is_same_file(input, output) { fail WouldOverwriteInput {} }
 
   original = ppm.decode(io.read(input))
-  io.save(output, ppm.encode(original.form, original.image))
+  film = Film {
+    size: options.size,
+    strength: options.strength,
+    curve: options.curve,
+    seed: options.seed,
+  }
+
+  grainy = grain.add(original.image, film)
+  io.save(output, ppm.encode(original.form, grainy))
+
+  side = film.region_side()
+  shift = regions.largest_shift(original.image, grainy, side)
+  Console.print(
+    "largest shift in a region's mean: {shift.to_fixed(3)} levels ({side}x{side} regions)"
+  )
 }
 
 fn main() -> u8 {
