@@ -22,6 +22,26 @@ pub fn at(photo: Image, side: Side, column: Int, row: Int) -> Region {
   Region { left, top, width: min(side, photo.width - left), height: min(side, photo.height - top) }
 }
 
+// Each pixel is in exactly one region.
+pub proof fn regions_cover_the_photo(
+  photo: Image,
+  side: Side,
+  x: Int,
+  y: Int,
+  column: Int,
+  row: Int,
+) {
+  require 0 <= x < photo.width, 0 <= y < photo.height
+  require 0 <= column < columns(photo, side), 0 <= row < rows(photo, side)
+
+  claim x / side < columns(photo, side) and y / side < rows(photo, side)
+  claim at(photo, side, column, row).has(x, y) == (column == x / side and row == y / side)
+}
+
+spec fn Region.has(self, x: Int, y: Int) -> Bool {
+  @left <= x < @left + @width and @top <= y < @top + @height
+}
+
 // The pixels within `radius` of one pixel, across and down.
 pub fn around(photo: Image, x: Int, y: Int, radius: Int) -> Region {
   require 0 <= x < photo.width, 0 <= y < photo.height, 0 <= radius < max_side / 2
@@ -39,6 +59,14 @@ pub fn around(photo: Image, x: Int, y: Int, radius: Int) -> Region {
 // One channel of a region's pixels, row by row.
 pub fn Region.levels(self, photo: Image, channel: Channel) -> List<u16> {
   require @left + @width <= photo.width, @top + @height <= photo.height
+
+  // The rule about totals is stated with this list, so it has to have each pixel exactly once.
+  claim result.size == @width * @height
+  claim every down in 0..@height {
+    every across in 0..@width {
+      result[down * @width + across] == photo.rows[@top + down][@left + across][channel]
+    }
+  }
 
   List.filled_by(@width * @height, i => photo.rows[@top + i / @width][@left + i % @width][channel])
 }
