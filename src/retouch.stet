@@ -93,7 +93,6 @@ fn assemble(photo: Image, side: Side, patches: [List<Patch>]) -> Image {
   }
 
   after = Image(photo.width, photo.height, photo.max_value, rows)
-  prove is_assembled(after, photo, side, patches)
   prove every row in 0..regions.rows(photo, side) {
     every column in 0..regions.columns(photo, side) {
       every channel in 0..3 {

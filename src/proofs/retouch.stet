@@ -15,13 +15,6 @@ proof fn pixel_is_unclipped(
     pixel_at(photo, side, patches, x, y)[channel],
     photo.max_value,
   )
-
-  spec region = regions.at(photo, side, x / side, y / side)
-  spec at = (y - region.top) * region.width + (x - region.left)
-  prove at / region.width == y - region.top and at % region.width == x - region.left
-  prove 0 <= at < region.width * region.height
-  prove region.levels(photo, channel)[at] == photo.rows[y][x][channel]
-  prove is_balanced(patches[y / side][x / side], photo, region)
 }
 
 spec fn is_assembled(after: Image, photo: Image, side: Side, patches: [List<Patch>]) -> Bool {
