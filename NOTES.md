@@ -17,3 +17,19 @@
 3. Grain never clips a highlight: a channel that was below the maximum stays below it.
 4. No region's mean brightness changes by more than one level, and the printed shift is the true one.
 5. My original is never overwritten, and a run that fails leaves no half-written photo.
+
+## Other rules
+- Brightness is BT.709 luminance of the stored levels, with no gamma conversion. A pixel's local
+  luminance is the mean over the 5x5 pixels around it.
+- The curve's three points are at 1/6, 1/2 and 5/6 of full brightness. It eases between them, and is
+  flat beyond them.
+- The three channels share one pattern of grain, so a gray photo stays gray.
+- Grain fades out in a channel that's near 0 or the maximum, whatever the curve says. Pure black and
+  white get none, and even mid-gray gets no more than a strength of 20 gives.
+- Changes are rounded to whole levels, so a photo with very few levels may get no grain.
+- Grain larger than 32 pixels is partly canceled, since regions stop growing there.
+- Whitespace is a space, tab, line feed, vertical tab, form feed or carriage return. A plain file may
+  have comments among its pixels, lines of any length, and no line end after its last pixel.
+- A width or height of 0 is refused, and so is a channel above the maximum value.
+- Comments aren't copied to the new file.
+- An output file that already exists is replaced.
