@@ -1,4 +1,4 @@
-import ./image { MaxValue }
+import ./image { Channel, MaxValue, Pixel }
 import ./samples { SmallLength }
 
 const even_curve = Curve { shadows: 100.0, midtones: 100.0, highlights: 100.0 }
@@ -8,10 +8,14 @@ fn flat(level: u16, max_value: MaxValue = 255) -> Image {
   samples.painted(96, 96, max_value, (_, _) => [level; 3])
 }
 
-// The root mean square of what's been added to a flat photo's green channel, in levels.
+// The root mean square of how far the pixels are from `level` in one channel.
+fn spread(pixels: [Pixel], channel: Channel, level: u16) -> F64 {
+  (F64(pixels.sum(pixel => (Int(pixel[channel]) - level).pow(2))) / F64(pixels.size)).sqrt()
+}
+
+// The spread of what's been added to a flat photo's green channel, in levels.
 fn deviation(level: u16, film: Film, max_value: MaxValue = 255) -> F64 {
-  pixels = add(flat(level, max_value), film).rows.flat_map(row => row)
-  (F64(pixels.sum(pixel => (Int(pixel[1]) - level).pow(2))) / F64(pixels.size)).sqrt()
+  spread(add(flat(level, max_value), film).rows.flat_map(row => row), 1, level)
 }
 
 // The mean difference between the pixels in these columns and those to their left, in levels.
@@ -72,12 +76,75 @@ test "the curve sets the grain of each tone" {
   expect 0.93 < deviation(u16(level), film) / (0.04 * 255.0 * share) < 1.07
 }
 
+test "the shadows, midtones and highlights of one photo each get their own grain" {
+  film = Film { ..usual, curve: Curve { shadows: 25.0, midtones: 50.0, highlights: 100.0 } }
+  tones: List<(u16, F64)> = [(10000, 0.25), (32768, 0.5), (55000, 1.0)]
+
+  // Each row and each column of these tiles has all three tones.
+  tiles = samples.painted(192, 192, 65535, (x, y) => [tones[(x / 64 + y / 64) % 3].0; 3])
+  grainy = add(tiles, film)
+  for row in 0..3 {
+    for column in 0..3 {
+      (level, share) = tones[(column + row) % 3]
+      inside = grainy.rows[64 * row + 2..64 * row + 62].flat_map(
+        pixels => pixels[64 * column + 2..64 * column + 62]
+      )
+      expect 0.93 < spread(inside, 1, level) / (0.04 * 65535.0 * share) < 1.07
+    }
+  }
+}
+
+test "a color's tone is its luminance, and not the level of each channel" {
+  film = Film { ..usual, curve: Curve { shadows: 0.0, midtones: 100.0, highlights: 100.0 } }
+  blue = samples.painted(32, 32, 255, (_, _) => [26, 26, 230])
+  expect add(blue, film).rows == blue.rows
+
+  green = add(samples.painted(96, 96, 255, (_, _) => [30, 200, 30]), film)
+  expect 0.93 < spread(green.rows.flat_map(row => row), each(0, 2), 30) / (0.04 * 255.0) < 1.07
+}
+
+test "a bright spot in the shadows brings grain to exactly the 5x5 pixels around it" {
+  // The spots are inside a region, where four regions meet, and in the photo's corners.
+  (spot_x, spot_y) = each((7, 22), (16, 15), (0, 0), (39, 29))
+  photo = samples.painted(40, 30, 65535, (x, y) => {
+    if (x, y) == (spot_x, spot_y) { [60000; 3] } else { [10900; 3] }
+  })
+
+  curve = Curve { shadows: 0.0, midtones: 100.0, highlights: 100.0 }
+  grainy = add(photo, Film { ..usual, strength: 100.0, curve })
+  for y, row in grainy.rows {
+    for x, pixel in row {
+      expect (pixel != photo.rows[y][x]) == ((x - spot_x).abs() <= 2 and (y - spot_y).abs() <= 2)
+    }
+  }
+}
+
 test "grain follows the luminance around a pixel, and not the pixel's own" {
   checkers =
     samples.painted(32, 32, 255, (x, y) => if (x + y) % 2 == 0 { [30; 3] } else { [225; 3] })
   film = Film { ..usual, curve: Curve { shadows: 0.0, midtones: 100.0, highlights: 0.0 } }
   expect add(checkers, film).rows != checkers.rows
   expect deviation(each(30, 225), film) == 0.0
+}
+
+test "grain fades near 0 and the maximum, so it leaves no flat spots there" {
+  level: u16 = each(500, 2000, 63534, 65034)
+  pixels = add(flat(level, 65535), usual).rows.flat_map(row => row)
+  room = min(level, 65534 - level)
+  expect 0.93 < spread(pixels, 1, level) / (0.4 * F64(room)) < 1.07
+  expect pixels.count(pixel => pixel[1] is 0 | 65534) < pixels.size / 100
+}
+
+test "a channel that's near an end fades without the others" {
+  orange = add(samples.painted(96, 96, 65535, (_, _) => [65034, 32768, 1000]), usual)
+  (channel, level, wanted) = each((0, 65034, 200.0), (1, 32768, 2621.0), (2, 1000, 400.0))
+  expect 0.93 < spread(orange.rows.flat_map(row => row), channel, u16(level)) / wanted < 1.07
+}
+
+test "mid-gray gets no more grain than a strength of 20 gives" {
+  strongest = deviation(32767, Film { ..usual, strength: 100.0 }, 65535)
+  expect deviation(32767, Film { ..usual, strength: 20.0 }, 65535) == strongest
+  expect deviation(32767, Film { ..usual, strength: 19.0 }, 65535) < strongest
 }
 
 test "larger grain varies more slowly" {
