@@ -24,6 +24,29 @@ fn roughness(photo: Image, columns: [Int]) -> F64 {
   F64(total) / F64(photo.height * columns.size)
 }
 
+fn transposed(photo: Image) -> Image {
+  samples.painted(photo.height, photo.width, photo.max_value, (x, y) => photo.rows[x][y])
+}
+
+// Grain on a flat, mid-gray photo.
+fn swatch(size: GrainSize) -> Image {
+  add(samples.painted(160, 160, 65535, (_, _) => [32768; 3]), Film { ..usual, size })
+}
+
+// How alike a swatch's grain is at pixels this far apart: 1 if the same, and 0 if unrelated.
+fn likeness(grainy: Image, across: Int, down: Int) -> F64 {
+  var products = 0, squares = 0
+  for y in 0..grainy.height - down {
+    for x in max(-across, 0)..grainy.width - max(across, 0) {
+      here = Int(grainy.rows[y][x][1]) - 32768
+      products += here * (Int(grainy.rows[y + down][x + across][1]) - 32768)
+      squares += here * here
+    }
+  }
+
+  F64(products) / F64(squares)
+}
+
 // Checks the spec's rules in its own words, without the code's regions or its luminance.
 fn expect_rules(before: Image, after: Image, side: Int) {
   expect (after.width, after.height, after.max_value)
@@ -156,10 +179,33 @@ test "larger grain varies more slowly" {
   expect steps[0] > 1.25 * steps[1] and steps[1] > 2.0 * steps[2]
 }
 
-test "the edges of regions don't show, even when the correction is large" {
-  photo = samples.painted(512, 64, 65535, (_, _) => [32768; 3])
-  grainy = add(photo, Film { ..usual, size: 200.0 })
-  expect roughness(grainy, [256]) < 3.0 * roughness(grainy, [254, 255, 257, 258])
+test "a clump is round, and about as wide as the grain size" {
+  size = each(2, 4, 6)
+  grainy = swatch(F64(size))
+  half = size / 2
+  for (across, down) in [(1, 0), (0, 1)] {
+    expect 0.24 < likeness(grainy, across * half, down * half) < 0.34
+    expect likeness(grainy, across * size, down * size).abs() < 0.1
+  }
+
+  for across in [half, -half] { expect 0.1 < likeness(grainy, across, half) < 0.22 }
+}
+
+test "the grain doesn't repeat from one region to another" {
+  grainy = swatch(2.0)
+  for down in 0..=64 by 16 {
+    for across in -64..=64 by 16 {
+      if (across, down) != (0, 0) { expect likeness(grainy, across, down).abs() < 0.1 }
+    }
+  }
+}
+
+test "the edges of regions don't show, across or down, even when the correction is large" {
+  wide = samples.painted(512, 64, 65535, (_, _) => [32768; 3])
+  film = Film { ..usual, size: 200.0, seed: each(0, 1) }
+  for grainy in [add(wide, film), transposed(add(transposed(wide), film))] {
+    expect roughness(grainy, [256]) < 3.0 * roughness(grainy, [254, 255, 257, 258])
+  }
 }
 
 test "a gray photo stays gray" {
