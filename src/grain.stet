@@ -67,8 +67,8 @@ fn Film.changes(self, photo: Image, region: Region) -> List<Color> {
     }
   }
 
-  // A channel with no weight anywhere has no grain to correct.
-  correction = excess * total_weight.map(total => if total > 0.0 { 1.0 / total } else { 0.0 })
+  // A channel with next to no weight has no grain to correct, and dividing by it could overflow.
+  correction = excess * total_weight.map(total => if total > 1e-9 { 1.0 / total } else { 0.0 })
   for at, weight in weights { changes[at] -= correction * weight }
   changes
 }

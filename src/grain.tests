@@ -208,6 +208,26 @@ test "the edges of regions don't show, across or down, even when the correction 
   }
 }
 
+// The totals would hold without this, but balancing would then flatten the grain to keep them.
+test "a region's grain adds up to 0 before it's rounded" (
+  width: SmallLength,
+  height: SmallLength,
+  max_value: MaxValue,
+  film: Film,
+) {
+  photo = samples.speckled(width, height, max_value, film.seed)
+  changes = film.changes(photo, Region { left: 0, top: 0, width, height })
+  for channel in 0..3 {
+    expect changes.sum(change => change.level(channel)).abs() < 0.001
+  }
+}
+
+test "the faintest strength doesn't overflow the correction" {
+  film = Film { ..usual, strength: 5e-324 }
+  changes = film.changes(flat(700, 1451), Region { left: 0, top: 0, width: 2, height: 2 })
+  expect changes.all(change => change.green.abs() < 0.001)
+}
+
 test "a gray photo stays gray" {
   ramp = samples.painted(64, 20, 255, (x, _) => [u16(4 * x); 3])
   for row in add(ramp, usual).rows { expect row.all(pixel => pixel[0] == pixel[1] == pixel[2]) }
