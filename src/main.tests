@@ -48,6 +48,17 @@ test "every option reaches the grain, and a raw photo stays raw" with scenarios 
   })
 }
 
+test "the defaults are those in README.md" with scenarios {
+  ramp = samples.painted(32, 8, 65535, (x, _) => [u16(2000 * x); 3])
+  with_tool(() => {
+    write_file("ramp.ppm", ppm.encode(:raw, ramp))
+    expect run_command("ramp.ppm -o default.ppm") == success(16)
+    expect run_command("ramp.ppm -o named.ppm --size 2 --strength 4 --curve 60,100,40 --seed 0")
+      == success(16)
+    expect read_file_bytes("default.ppm") == read_file_bytes("named.ppm")
+  })
+}
+
 test "an option that's out of range is refused by name" with scenarios {
   (option, value) = each(
     ("--size", "0.5"),
