@@ -1,7 +1,10 @@
 // Reads and writes PPM files, in both the plain (P3) and the raw (P6) form.
 must not panic
 
+part proofs/ppm
+
 import ./image { Image, Length, MaxValue, Pixel }
+import ./ppm_format as format
 
 pub table Form | magic: Str {
   plain        | "P3"
@@ -30,6 +33,9 @@ type Reader { rest: [u8] }
 
 // Skips one whitespace byte, or one comment with its line end. Returns false if neither is next.
 fn Reader.skip_separator(edit self) -> Bool {
+  claim @rest == format.after_separator(old @rest)
+  claim result == ((old @rest).first() is some(byte) and format.is_separator(byte))
+
   first = @rest.first() else return false
   if first == '#' {
     @rest = if @rest.find_in(line_ends) is some(end) {
@@ -47,11 +53,17 @@ fn Reader.skip_separator(edit self) -> Bool {
 }
 
 fn Reader.skip_separators(edit self) {
-  while @skip_separator() {}
+  claim @rest == format.after_separators(old @rest)
+
+  while @skip_separator() {
+    invariant format.after_separators(@rest) == format.after_separators(old @rest)
+  }
 }
 
 // Reads up to the next separator.
 fn Reader.word(edit self) -> [u8] {
+  claim result == format.first_word(old @rest) and @rest == format.after_word(old @rest)
+
   end = @rest.find_in(word_ends) else @rest.size
   word = @rest[..end]
   @rest = @rest[end..]
@@ -60,6 +72,10 @@ fn Reader.word(edit self) -> [u8] {
 
 // Returns none if the next word is missing, or is anything but decimal digits that fit in an Int.
 fn Reader.number(edit self) -> Int? {
+  claim @rest == format.after_number(old @rest)
+  claim (result is not none) == (0 <= format.next_number(old @rest) <= Int.max_value())
+  claim if result is some(number) { number == format.next_number(old @rest) }
+
   @skip_separators()
   @word().parse_digits(10)
 }
@@ -70,8 +86,16 @@ fn Reader.max_value(edit self) -> MaxValue? { MaxValue.of(try @number()) }
 
 fn is_two_bytes_wide(max_value: MaxValue) -> Bool { max_value > 255 }
 
+// The levels that haven't been read yet.
+spec fn Reader.levels(self, form: Form, max_value: Int) -> List<Int> {
+  format.levels(form is :plain, max_value, @rest)
+}
+
 inline fn Reader.sample(edit self, form: Form, max_value: MaxValue) -> u16 {
+  spec levels = (old self).levels(form, max_value)
+  claim succeeds == (levels.size > 0 and 0 <= levels[0] <= max_value)
   claim if succeeds { result <= max_value }
+  claim if succeeds { levels == [Int(result)] + @levels(form, max_value) }
 
   var level = 0
   if form is :plain {
@@ -91,12 +115,20 @@ inline fn Reader.sample(edit self, form: Form, max_value: MaxValue) -> u16 {
 }
 
 fn Reader.row(edit self, form: Form, width: Length, max_value: MaxValue) -> List<Pixel> {
+  spec levels = (old self).levels(form, max_value)
   claim if succeeds { image.is_well_formed_row(width, max_value, result) }
+  claim if succeeds {
+    levels == format.row_levels(result) + @levels(form, max_value)
+  }
+
+  claim if levels.size >= 3 * width and format.are_in_range(levels, max_value) { succeeds }
 
   // The row grows as it's read, so a header that lies about the width can't use up memory.
   var row = List<Pixel>()
   row.reserve(min(width, @rest.size))
   for _ in 0..width {
+    invariant levels == format.row_levels(row) + @levels(form, max_value)
+
     red = @sample(form, max_value)
     green = @sample(form, max_value)
     blue = @sample(form, max_value)
@@ -107,6 +139,16 @@ fn Reader.row(edit self, form: Form, width: Length, max_value: MaxValue) -> List
 }
 
 pub fn decode(bytes: [u8]) -> File {
+  spec contents = format.contents(bytes)
+
+  // Every valid file is read, and no other.
+  claim succeeds == contents.is_valid()
+
+  // The photo has the file's size, maximum value and pixels.
+  claim if succeeds { contents.is_photo(result.image) }
+  claim if succeeds { contents.magic == result.form.magic.bytes }
+  claim terminates
+
   var reader = Reader { rest: bytes }
   magic = reader.word()
   form = Form.all.first_where(each_form => each_form.magic.bytes == magic) else fail Problem.not_ppm
@@ -118,7 +160,16 @@ pub fn decode(bytes: [u8]) -> File {
   _ = reader.skip_separator()
 
   var rows = List<List<Pixel>>()
-  for _ in 0..height { rows.push(reader.row(form, width, max_value)) }
+  for _ in 0..height {
+    invariant image.is_well_formed(width, rows.size, max_value, rows)
+    invariant contents.levels == format.all_levels(rows) + reader.levels(form, max_value)
+
+    proof valid_file_has_next_row(contents, rows, reader.levels(form, max_value))
+
+    rows.push(reader.row(form, width, max_value))
+  }
+
+  proof levels_are_valid(width, max_value, rows)
   if form is :plain { reader.skip_separators() }
   if not reader.rest.is_empty() { fail Problem.too_many_pixels }
 
@@ -129,20 +180,24 @@ pub fn decode(bytes: [u8]) -> File {
 const pixels_per_line = 3
 
 fn add_plain_row(edit bytes: List<u8>, row: [Pixel]) {
-  for line in row.chunks(pixels_per_line) {
-    for at, pixel in line {
-      if at > 0 { bytes.push(' ') }
-      bytes.extend("{pixel[0]} {pixel[1]} {pixel[2]}")
-    }
+  claim bytes == old bytes + plain_row(row, row.size)
 
-    bytes.push('\n')
+  for at, pixel in row {
+    invariant bytes == old bytes + plain_row(row[..at], row.size)
+
+    bytes.extend("{pixel[0]} {pixel[1]} {pixel[2]}")
+    ends_line = (at + 1) % pixels_per_line == 0 or at + 1 == row.size
+    bytes.push(if ends_line { '\n' } else { ' ' })
   }
 }
 
 fn add_raw_row(edit bytes: List<u8>, row: [Pixel], max_value: MaxValue) {
   proved require image.is_well_formed_row(row.size, max_value, row)
+  claim bytes == old bytes + raw_row(row, max_value)
 
-  for pixel in row {
+  for at, pixel in row {
+    invariant bytes == old bytes + raw_row(row[..at], max_value)
+
     for level in pixel {
       if is_two_bytes_wide(max_value) { bytes.put_be16(level) } else { bytes.push(u8(level)) }
     }
@@ -150,13 +205,20 @@ fn add_raw_row(edit bytes: List<u8>, row: [Pixel], max_value: MaxValue) {
 }
 
 pub fn encode(form: Form, photo: Image) -> List<u8> {
+  // The bytes are a valid file in this form, with the photo's size, maximum value and pixels.
+  claim format.contents(result).is_valid() and format.contents(result).is_photo(photo)
+  claim format.contents(result).magic == form.magic.bytes
+
   var bytes = "{form.magic}\n{photo.width} {photo.height}\n{photo.max_value}\n".into_bytes()
-  for row in photo.rows {
+  for y, row in photo.rows {
+    invariant bytes == header(form, photo) + raster(form, photo.max_value, photo.rows[..y])
+
     match form {
       :plain => add_plain_row(edit bytes, row)
       :raw => add_raw_row(edit bytes, row, photo.max_value)
     }
   }
 
+  proof file_reads_back(form, photo)
   bytes
 }
