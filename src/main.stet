@@ -2,8 +2,11 @@ import cli
 import io
 import ./curve { Curve, Percent }
 import ./grain { Film, GrainSize }
+import ./image { Image }
 import ./ppm
-import ./regions
+import ./ppm_format as format
+import ./regions { Side }
+import ./retouch
 
 // Adds film grain to a PPM photo, without changing any region's brightness or clipping highlights.
 data Options {
@@ -26,7 +29,48 @@ Options is cli.Cli {
 
 type WouldOverwriteInput {}
 
+// Only `run` changes a file, and it's called once, so its claims cover the whole program.
+claim never uses files except [files.read, run]
+claim before run(_) { run never called }
+
+// These are the rules about the new photo, of the bytes in the two files.
+spec fn keeps_rules(read: [u8], saved: [u8], before: Image, after: Image, side: Side) -> Bool {
+  format.contents(read).is_valid()
+    and format.contents(read).is_photo(before)
+    and format.contents(saved).is_valid()
+    and format.contents(saved).is_photo(after)
+    and format.contents(saved).magic == format.contents(read).magic
+    and retouch.is_unclipped(before, after)
+    and retouch.keeps_totals(before, after, side)
+}
+
 fn run(options: Options) {
+  claim never uses files except [files.read, io.save]
+  claim io.save.calls.size <= 1
+
+  // It saves to --out, and only after finding that this isn't the original.
+  claim before io.save(path, _, _) {
+    path == options.out.path() and io.is_same_file(options.input.path(), path) returned false
+  }
+
+  // What's saved is the input's photo with grain, and it keeps the rules.
+  claim before io.save(_, saved, _) {
+    any io.read(path, _) returned read {
+      path == options.input.path() and any grain.add(before, film) returned after {
+        keeps_rules(read, saved, before, after, film.region_side())
+      }
+    }
+  }
+
+  // The shift is measured between those two photos, and is printed only once the new one is saved.
+  claim before Console.print(line) {
+    io.save returned _ and any grain.add(before, film) returned after {
+      line == shift_line(before, after, film.region_side())
+    }
+  }
+
+  claim if succeeds { Console.print called }
+
   input = options.input.path()
   output = options.out.path()
   if io.is_same_file(input, output) { fail WouldOverwriteInput {} }
@@ -41,12 +85,12 @@ fn run(options: Options) {
 
   grainy = grain.add(original.image, film)
   io.save(output, ppm.encode(original.form, grainy))
+  Console.print(shift_line(original.image, grainy, film.region_side()))
+}
 
-  side = film.region_side()
-  shift = regions.largest_shift(original.image, grainy, side)
-  Console.print(
-    "largest shift in a region's mean: {shift.to_fixed(3)} levels ({side}x{side} regions)"
-  )
+fn shift_line(before: Image, after: Image, side: Side) -> Text {
+  shift = regions.largest_shift(before, after, side)
+  "largest shift in a region's mean: {shift.to_fixed(3)} levels ({side}x{side} regions)"
 }
 
 fn main() -> u8 {

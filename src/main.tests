@@ -59,6 +59,14 @@ test "the defaults are those in README.md" with scenarios {
   })
 }
 
+// No run has a shift, so this is the only test in which the line can show one.
+test "the printed shift is measured from the two photos" {
+  before = samples.painted(4, 2, 255, (_, _) => [100; 3])
+  after = samples.painted(4, 2, 255, (x, y) => if (x, y) == (3, 1) { [95; 3] } else { [100; 3] })
+  expect shift_line(before, after, 2)
+    == "largest shift in a region's mean: 1.250 levels (2x2 regions)"
+}
+
 test "an option that's out of range is refused by name" with scenarios {
   (option, value) = each(
     ("--size", "0.5"),

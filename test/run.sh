@@ -23,8 +23,13 @@ expect_exit 0 "$PROGRAM" in -o new
 expect_text new '1 2 3'
 
 ln -s in link
-expect_exit 2 "$PROGRAM" in -o link
-expect_text err 'names the input photo'
+ln in hard-link
+for other_name in link hard-link; do
+  expect_exit 2 "$PROGRAM" in -o "$other_name"
+  expect_text err 'names the input photo'
+  expect_exit 2 "$PROGRAM" "$other_name" -o in
+  expect_text err 'names the input photo'
+done
 
 expect_exit 2 "$PROGRAM" missing -o new
 expect_text err 'no such file or folder'
