@@ -17,7 +17,11 @@ pub data Film {
 }
 
 // A region holds several grains, or keeping its mean would cancel them.
-pub fn Film.region_side(self) -> Side { (8.0 * @size).ceil().to_int_clamped(16, regions.max_side) }
+pub fn Film.region_side(self) -> Side {
+  claim 16 <= result <= 256
+
+  (8.0 * @size).ceil().to_int_clamped(16, regions.max_side)
+}
 
 // This was measured, and changes with the octaves and the gain below.
 const noise_deviation = 0.31

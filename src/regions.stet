@@ -42,9 +42,20 @@ spec fn Region.has(self, x: Int, y: Int) -> Bool {
   @left <= x < @left + @width and @top <= y < @top + @height
 }
 
+pub spec fn Region.is_inside(self, photo: Image) -> Bool {
+  @left + @width <= photo.width and @top + @height <= photo.height
+}
+
 // The pixels within `radius` of one pixel, across and down.
 pub fn around(photo: Image, x: Int, y: Int, radius: Int) -> Region {
   require 0 <= x < photo.width, 0 <= y < photo.height, 0 <= radius < max_side / 2
+  claim result.is_inside(photo)
+  claim every other_y in 0..photo.height {
+    every other_x in 0..photo.width {
+      result.has(other_x, other_y)
+        == ((other_x - x).abs() <= radius and (other_y - y).abs() <= radius)
+    }
+  }
 
   left = max(x - radius, 0)
   top = max(y - radius, 0)

@@ -24,6 +24,42 @@ test "every pixel is in exactly one region" (
   expect visits.all(count => count == 1)
 }
 
+// In ten-thousandths of a level.
+fn plain_brightness(pixel: image.Pixel) -> Int {
+  2126 * Int(pixel[0]) + 7152 * Int(pixel[1]) + 722 * Int(pixel[2])
+}
+
+// In levels, and without the code's regions or its luminance.
+fn plain_largest_shift(before: Image, after: Image, side: Int) -> F64 {
+  var shifts = Map<(Int, Int), List<Int>>()
+  for y, row in after.rows {
+    for x, pixel in row {
+      shift = plain_brightness(pixel) - plain_brightness(before.rows[y][x])
+      shifts.get_or_insert((x / side, y / side), []).push(shift)
+    }
+  }
+
+  var largest = 0.0
+  for _, shift in shifts {
+    largest = max(largest, F64(shift.sum().abs()) / F64(shift.size))
+  }
+
+  largest / 10000.0
+}
+
+test "the largest shift matches a plain model" (
+  width: SmallLength,
+  height: SmallLength,
+  side: SmallLength,
+  max_value: image.MaxValue,
+  seed: u64,
+) {
+  before = samples.speckled(width, height, max_value, seed)
+  after = samples.speckled(width, height, max_value, seed +% 1)
+  wanted = plain_largest_shift(before, after, side)
+  expect (largest_shift(before, after, side) - wanted).abs() < 1e-6
+}
+
 test "a shift is averaged over its own region, even one that's cut short" {
   expect shift_from_gray((x, y) => if (x, y) == (3, 1) { [110; 3] } else { [100; 3] }) == "2.5000"
   expect shift_from_gray((x, y) => if (x, y) == (4, 0) { [90; 3] } else { [100; 3] }) == "5.0000"
