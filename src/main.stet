@@ -89,6 +89,9 @@ fn run(options: Options) {
 }
 
 fn shift_line(before: Image, after: Image, side: Side) -> Text {
+  require before.width == after.width, before.height == after.height
+  claim never panics
+
   shift = regions.largest_shift(before, after, side)
   "largest shift in a region's mean: {shift.to_fixed(3)} levels ({side}x{side} regions)"
 }

@@ -147,6 +147,7 @@ pub fn decode(bytes: [u8]) -> File {
   // The photo has the file's size, maximum value and pixels.
   claim if succeeds { contents.is_photo(result.image) }
   claim if succeeds { contents.magic == result.form.magic.bytes }
+  claim never panics
   claim terminates
 
   var reader = Reader { rest: bytes }
@@ -208,6 +209,7 @@ pub fn encode(form: Form, photo: Image) -> List<u8> {
   // The bytes are a valid file in this form, with the photo's size, maximum value and pixels.
   claim format.contents(result).is_valid() and format.contents(result).is_photo(photo)
   claim format.contents(result).magic == form.magic.bytes
+  claim never panics
 
   var bytes = "{form.magic}\n{photo.width} {photo.height}\n{photo.max_value}\n".into_bytes()
   for y, row in photo.rows {
@@ -221,4 +223,12 @@ pub fn encode(form: Form, photo: Image) -> List<u8> {
 
   proof file_reads_back(form, photo)
   bytes
+}
+
+// Nothing is lost in a file. This doesn't mention the format, so it holds even if that has a slip.
+pub proof fn reads_back(form: Form, photo: Image) {
+  claim decode(encode(form, photo)) == File { form, image: photo }
+
+  spec file = decode(encode(form, photo))
+  same_levels_make_same_rows(photo.width, photo.max_value, file.image.rows, photo.rows)
 }

@@ -1,7 +1,7 @@
 // Shows that the reader and the writer keep to the format.
 part of ppm
 
-// ## Counting levels
+// ## Levels
 
 proof fn row_is_in_range(row: [Pixel], max_value: Int) {
   require image.is_well_formed_row(row.size, max_value, row)
@@ -31,6 +31,43 @@ proof fn valid_file_has_next_row(contents: format.Contents, rows: [List<Pixel>],
   }
 
   levels_are_valid(contents.width, contents.max_value, rows)
+}
+
+proof fn same_levels_make_same_row(a: [Pixel], b: [Pixel]) {
+  require format.row_levels(a) == format.row_levels(b)
+  decreases a.size
+  claim a == b
+
+  if a.size > 0 {
+    spec last = a.size - 1
+    prove format.row_levels(a[..last]) == format.row_levels(a)[..3 * last]
+    prove format.pixel_levels(a[last]) == format.row_levels(a)[3 * last..]
+    prove format.pixel_levels(a[last]) == format.pixel_levels(b[last])
+    prove a[last] == b[last]
+    same_levels_make_same_row(a[..last], b[..last])
+  }
+}
+
+proof fn same_levels_make_same_rows(
+  width: Int,
+  max_value: Int,
+  a: [List<Pixel>],
+  b: [List<Pixel>],
+) {
+  require image.is_well_formed(width, a.size, max_value, a)
+  require image.is_well_formed(width, a.size, max_value, b)
+  require format.all_levels(a) == format.all_levels(b)
+  decreases a.size
+  claim a == b
+
+  if a.size > 0 {
+    spec last = a.size - 1
+    prove format.all_levels(a) == format.all_levels(a[..last]) + format.row_levels(a[last])
+    prove format.all_levels(b) == format.all_levels(b[..last]) + format.row_levels(b[last])
+    prove format.row_levels(a[last]).size == format.row_levels(b[last]).size
+    same_levels_make_same_row(a[last], b[last])
+    same_levels_make_same_rows(width, max_value, a[..last], b[..last])
+  }
 }
 
 // ## What's written
