@@ -55,9 +55,7 @@ fn Reader.skip_separator(edit self) -> Bool {
 fn Reader.skip_separators(edit self) {
   claim @rest == format.after_separators(old @rest)
 
-  while @skip_separator() {
-    invariant format.after_separators(@rest) == format.after_separators(old @rest)
-  }
+  while @skip_separator() {}
 }
 
 // Reads up to the next separator.
@@ -162,7 +160,6 @@ pub fn decode(bytes: [u8]) -> File {
 
   var rows = List<List<Pixel>>()
   for _ in 0..height {
-    invariant image.is_well_formed(width, rows.size, max_value, rows)
     invariant contents.levels == format.all_levels(rows) + reader.levels(form, max_value)
 
     proof valid_file_has_next_row(contents, rows, reader.levels(form, max_value))
@@ -184,8 +181,6 @@ fn add_plain_row(edit bytes: List<u8>, row: [Pixel]) {
   claim bytes == old bytes + plain_row(row, row.size)
 
   for at, pixel in row {
-    invariant bytes == old bytes + plain_row(row[..at], row.size)
-
     bytes.extend("{pixel[0]} {pixel[1]} {pixel[2]}")
     ends_line = (at + 1) % pixels_per_line == 0 or at + 1 == row.size
     bytes.push(if ends_line { '\n' } else { ' ' })
@@ -196,9 +191,7 @@ fn add_raw_row(edit bytes: List<u8>, row: [Pixel], max_value: MaxValue) {
   proved require image.is_well_formed_row(row.size, max_value, row)
   claim bytes == old bytes + raw_row(row, max_value)
 
-  for at, pixel in row {
-    invariant bytes == old bytes + raw_row(row[..at], max_value)
-
+  for pixel in row {
     for level in pixel {
       if is_two_bytes_wide(max_value) { bytes.put_be16(level) } else { bytes.push(u8(level)) }
     }

@@ -40,10 +40,6 @@ proof fn same_levels_make_same_row(a: [Pixel], b: [Pixel]) {
 
   if a.size > 0 {
     spec last = a.size - 1
-    prove format.row_levels(a[..last]) == format.row_levels(a)[..3 * last]
-    prove format.pixel_levels(a[last]) == format.row_levels(a)[3 * last..]
-    prove format.pixel_levels(a[last]) == format.pixel_levels(b[last])
-    prove a[last] == b[last]
     same_levels_make_same_row(a[..last], b[..last])
   }
 }
@@ -63,8 +59,6 @@ proof fn same_levels_make_same_rows(
   if a.size > 0 {
     spec last = a.size - 1
     prove format.all_levels(a) == format.all_levels(a[..last]) + format.row_levels(a[last])
-    prove format.all_levels(b) == format.all_levels(b[..last]) + format.row_levels(b[last])
-    prove format.row_levels(a[last]).size == format.row_levels(b[last]).size
     same_levels_make_same_row(a[last], b[last])
     same_levels_make_same_rows(width, max_value, a[..last], b[..last])
   }
@@ -143,9 +137,6 @@ proof fn decimal_reads_back(number: Int, gap: u8, rest: [u8]) {
   spec bytes = signed_decimal(number) + [gap] + rest
   claim format.after_separators(bytes) == bytes
   claim format.next_number(bytes) == number and format.after_number(bytes) == [gap] + rest
-
-  number_reads_back(number, 0)
-  word_reads_back(signed_decimal(number), gap, rest)
 }
 
 proof fn plain_level_reads_back(level: u16, gap: u8, max_value: Int, rest: [u8]) {
@@ -153,9 +144,7 @@ proof fn plain_level_reads_back(level: u16, gap: u8, max_value: Int, rest: [u8])
   claim format.levels(true, max_value, signed_decimal(level) + [gap] + rest)
     == [Int(level)] + format.levels(true, max_value, rest)
 
-  decimal_reads_back(level, gap, rest)
   gap_is_skipped(gap, rest)
-  prove format.levels(true, max_value, [gap] + rest) == format.levels(true, max_value, rest)
 }
 
 proof fn plain_pixel_reads_back(pixel: Pixel, gap: u8, max_value: Int, rest: [u8]) {
@@ -165,9 +154,15 @@ proof fn plain_pixel_reads_back(pixel: Pixel, gap: u8, max_value: Int, rest: [u8
 
   spec from_blue = signed_decimal(pixel[2]) + [gap] + rest
   spec from_green = signed_decimal(pixel[1]) + [' '] + from_blue
-  plain_level_reads_back(pixel[2], gap, max_value, rest)
-  plain_level_reads_back(pixel[1], ' ', max_value, from_blue)
+
+  // Red is a number with a space after it.
   plain_level_reads_back(pixel[0], ' ', max_value, from_green)
+
+  // So is green.
+  plain_level_reads_back(pixel[1], ' ', max_value, from_blue)
+
+  // Blue ends with the pixel's own gap.
+  plain_level_reads_back(pixel[2], gap, max_value, rest)
 }
 
 proof fn plain_row_reads_back(pixels: [Pixel], width: Int, max_value: Int, rest: [u8]) {
@@ -182,22 +177,10 @@ proof fn plain_row_reads_back(pixels: [Pixel], width: Int, max_value: Int, rest:
   }
 }
 
-proof fn raw_level_reads_back(level: u16, max_value: Int, rest: [u8]) {
-  require level <= max_value
-  claim format.levels(false, max_value, raw_level(level, max_value) + rest)
-    == [Int(level)] + format.levels(false, max_value, rest)
-}
-
 proof fn raw_pixel_reads_back(pixel: Pixel, max_value: Int, rest: [u8]) {
   require every channel in 0..3 { pixel[channel] <= max_value }
   claim format.levels(false, max_value, raw_pixel(pixel, max_value) + rest)
     == format.pixel_levels(pixel) + format.levels(false, max_value, rest)
-
-  spec from_blue = raw_level(pixel[2], max_value) + rest
-  spec from_green = raw_level(pixel[1], max_value) + from_blue
-  raw_level_reads_back(pixel[2], max_value, rest)
-  raw_level_reads_back(pixel[1], max_value, from_blue)
-  raw_level_reads_back(pixel[0], max_value, from_green)
 }
 
 proof fn raw_row_reads_back(pixels: [Pixel], max_value: Int, rest: [u8]) {
