@@ -25,19 +25,42 @@ The correction is exact, so that's always 0. It exits with 1 if the photo isn't 
 seconds on four cores, and 450 MB.
 
 ## What's proved
-These hold for every photo and every choice of options, of the photo in memory:
-- The new photo has the same width, height and maximum value, and every channel is from 0 to that value.
-- A channel that wasn't at the maximum doesn't end up there.
-- Each region has exactly the same total of red, of green and of blue, and so the same mean
-  brightness. Every pixel is in exactly one region.
-- A photo that's been read has one pixel for each position, and no channel above its maximum value.
+These hold for every file and every choice of options.
+
+**Reading**
+- Every valid PPM file is read, and every other file is refused, including one with too few or too
+  many pixels. Reading always ends, and never crashes.
+- The photo that's read has the file's width, height, maximum value and pixels.
+
+**The saved file**
+- It's a valid PPM, with the same form, width, height and maximum value as the file that was read.
+  It holds exactly the pixels of the photo with grain, and this program reads them back the same.
+- Every channel is from 0 to the maximum value, and one that wasn't at the maximum doesn't end up
+  there.
+- Each region has exactly the same total of red, of green and of blue as in the file that was read,
+  and so the same mean brightness. Every pixel is in exactly one region, and no region is more than
+  256 pixels across or down.
+
+**The command**
+- It changes files only by one save, to `--out`, and only after the system has said that this isn't
+  the input file.
+- It prints the shift only after that save, and passes those two photos to the code that measures it.
+
+## Where the proofs stop
+- "Valid" means what src/ppm_format.stet says, which follows NOTES.md where the format is unclear.
+  The tests compare it with files written by hand, but not with another program's reader.
+- A photo with no grain at all would keep every rule above, so the grain's look is only tested.
+- Adding grain isn't proved to finish without a crash. Its indexes and arithmetic are checked at run
+  time where the compiler couldn't prove them safe, and a failed check stops it before it saves.
+- The proofs rely on Stet's library to read and save the bytes that it's given. They don't cover
+  running out of memory, or another program changing the files during a run.
 
 ## What's only tested
-- That exactly the valid files are accepted, that one with too few or too many pixels is refused, and
-  that the bytes read and saved match the photo in memory.
-- That there's any grain at all, that it has the chosen size, strength and curve, and that the edges
-  of regions don't show.
-- The size of a region, and the measuring of the printed shift.
-- That the original isn't overwritten, and that a failed run leaves no half-written photo.
-
-Indexes and arithmetic that the compiler couldn't prove safe are checked at run time.
+- That each option and its default reach the grain, and that a region is 8 grains wide.
+- That the grain has the chosen strength, and that its clumps are round and of the chosen size.
+- That each pixel's grain follows the curve at the luminance of the 5x5 pixels around it, and fades
+  near 0 and the maximum.
+- That the grain doesn't repeat between regions, and that their edges don't show, across or down.
+- The arithmetic of the printed shift, against a plain model.
+- The messages and exit codes, and that a plain file's lines have at most 70 characters.
+- That a link to the input counts as the input, and that a failed run leaves no half-written photo.
