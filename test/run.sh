@@ -22,6 +22,10 @@ printf 'P3 1 1 255 1 2 3' > in
 expect_exit 0 "$PROGRAM" in -o new
 expect_text new '1 2 3'
 
+expect_exit 0 "$PROGRAM" in -o /dev/stdout
+cmp new out
+expect_text err 'largest shift'
+
 ln -s in link
 ln in hard-link
 for other_name in link hard-link; do
