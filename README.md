@@ -20,9 +20,11 @@ measures the new photo against the old one, and prints the largest shift:
 
     largest shift in a region's mean: 0.000 levels (16x16 regions)
 
-The correction is exact, so that's always 0. It exits with 1 if the photo isn't a valid PPM, and with
-2 for a wrong option or a file that can't be read or saved. A 24-megapixel photo takes about 3
-seconds on four cores, and 450 MB.
+The correction is exact, so that's always 0. With `-o /dev/stdout`, as in a pipeline, this line goes
+to standard error. It's left out if that leads to the new photo too.
+
+It exits with 1 if the photo isn't a valid PPM, and with 2 for a wrong option or a file that can't be
+read or saved. A 24-megapixel photo takes about 3 seconds on four cores, and 450 MB.
 
 ## What's proved
 These hold for every file and every choice of options.
@@ -45,6 +47,7 @@ These hold for every file and every choice of options.
 - It changes files only by one save, to `--out`, and only after the system has said that this isn't
   the input file.
 - It prints the shift only after that save, and passes those two photos to the code that measures it.
+- The shift goes to a stream that the system has said isn't `--out`, if there is one.
 
 ## Where the proofs stop
 - "Valid" means what src/ppm_format.stet says, which follows NOTES.md where the format is unclear.
@@ -63,4 +66,5 @@ These hold for every file and every choice of options.
 - That the grain doesn't repeat between regions, and that their edges don't show, across or down.
 - The arithmetic of the printed shift, against a plain model.
 - The messages and exit codes, and that a plain file's lines have at most 70 characters.
+- That nothing but the photo reaches `--out`, however the standard streams are connected.
 - That a link to the input counts as the input, and that a failed run leaves no half-written photo.

@@ -29,6 +29,9 @@ Options is cli.Cli {
 
 type WouldOverwriteInput {}
 
+const stdout: Path = "/dev/stdout"
+const stderr: Path = "/dev/stderr"
+
 // Only `run` changes a file, and it's called once, so its claims cover the whole program.
 claim never uses files except [files.read, run]
 claim before run(_) { run never called }
@@ -69,11 +72,32 @@ fn run(options: Options) {
     }
   }
 
-  claim if succeeds { Console.print called }
+  claim before io.print_error(line) {
+    io.save returned _ and any grain.add(before, film) returned after {
+      line == shift_line(before, after, film.region_side())
+    }
+  }
+
+  // It's printed to a stream that doesn't lead to the new photo, if there is one.
+  claim before Console.print(_) { io.is_same_file(options.out.path(), stdout) returned false }
+  claim before io.print_error(_) { io.is_same_file(options.out.path(), stderr) returned false }
+  claim if succeeds {
+    Console.print called or io.is_same_file(options.out.path(), stdout) returned true
+  }
+
+  claim if succeeds {
+    Console.print called
+      or io.print_error called
+      or io.is_same_file(options.out.path(), stderr) returned true
+  }
 
   input = options.input.path()
   output = options.out.path()
   if io.is_same_file(input, output) { fail WouldOverwriteInput {} }
+
+  // This has to be asked before the save, which puts a new file in the old one's place.
+  is_stdout = io.is_same_file(output, stdout)
+  is_stderr = io.is_same_file(output, stderr)
 
   original = ppm.decode(io.read(input))
   film = Film {
@@ -85,7 +109,9 @@ fn run(options: Options) {
 
   grainy = grain.add(original.image, film)
   io.save(output, ppm.encode(original.form, grainy))
-  Console.print(shift_line(original.image, grainy, film.region_side()))
+
+  line = shift_line(original.image, grainy, film.region_side())
+  if not is_stdout { Console.print(line) } else if not is_stderr { io.print_error(line) }
 }
 
 fn shift_line(before: Image, after: Image, side: Side) -> Text {
