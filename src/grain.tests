@@ -208,6 +208,16 @@ test "the edges of regions don't show, across or down, even when the correction 
   }
 }
 
+test "a speck in a print's white border gets no more grain than the picture does" {
+  // The picture's last row is the first of a region, and the speck is in that region's middle.
+  scan = samples.painted(128, 256, 255, (x, y) => {
+    if y <= 128 or (x, y) == (64, 192) { [128; 3] } else { [255; 3] }
+  })
+
+  grainy = add(scan, Film { ..usual, size: 16.0, seed: each(0, 1, 2, 3) })
+  expect 95 <= grainy.rows[192][64][1] <= 161
+}
+
 // The totals would hold without this, but balancing would then flatten the grain to keep them.
 test "a region's grain adds up to 0 before it's rounded" (
   width: SmallLength,
