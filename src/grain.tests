@@ -218,6 +218,33 @@ test "a speck in a print's white border gets no more grain than the picture does
   expect 95 <= grainy.rows[192][64][1] <= 161
 }
 
+// The standard deviation that the options ask for at one pixel, in levels, before any fading.
+fn asked_deviation(photo: Image, film: Film, x: Int, y: Int) -> F64 {
+  around = photo.rows[max(y - 2, 0)..min(y + 3, photo.height)].flat_map(
+    row => row[max(x - 2, 0)..min(x + 3, photo.width)]
+  )
+  full = F64(photo.max_value)
+  luminance = around.sum(pixel => color.of(pixel).luminance()) / F64(around.size) / full
+  full * film.strength / 100.0 * film.curve.share_at(luminance)
+}
+
+test "no channel moves more than 3.25 times the deviation that's asked for at its pixel" (
+  width: SmallLength,
+  height: SmallLength,
+  max_value: MaxValue,
+  film: Film,
+) {
+  photo = samples.marked(width, height, max_value, film.seed)
+  for y, row in add(photo, film).rows {
+    for x, pixel in row {
+      limit = (3.25 * asked_deviation(photo, film, x, y) + 1e-6).round()
+      for channel, was in photo.rows[y][x] {
+        expect (F64(pixel[channel]) - F64(was)).abs() <= limit
+      }
+    }
+  }
+}
+
 // The totals would hold without this, but balancing would then flatten the grain to keep them.
 test "a region's grain adds up to 0 before it's rounded" (
   width: SmallLength,

@@ -30,3 +30,31 @@ pub fn speckled(width: Length, height: Length, max_value: MaxValue, seed: u64) -
     ]
   })
 }
+
+fn any_level(edit rng: random.Rng, max_value: MaxValue) -> u16 { u16(rng.below(max_value + 1)) }
+
+// Half of these are one pixel long, and half start at the photo's edge, which is a region's too.
+fn harsh_span(edit rng: random.Rng, length: Length) -> (Int, Int) {
+  start = if rng.below(2) == 0 { 0 } else { rng.below(length) }
+  (start, start + 1 + if rng.below(2) == 0 { 0 } else { rng.below(length - start) })
+}
+
+// A few specks, lines and blocks on black or white, so that much of a region gets no grain.
+pub fn marked(width: Length, height: Length, max_value: MaxValue, seed: u64) -> Image {
+  var rng = random.new(seed)
+  var rows = List.filled(height, List.filled(width, [u16(rng.below(2) * max_value); 3]))
+  for _ in 0..4 {
+    (left, right) = harsh_span(edit rng, width)
+    (top, bottom) = harsh_span(edit rng, height)
+    paint = [
+      any_level(edit rng, max_value),
+      any_level(edit rng, max_value),
+      any_level(edit rng, max_value),
+    ]
+    for y in top..bottom {
+      for x in left..right { rows[y][x] = paint }
+    }
+  }
+
+  Image(width, height, max_value, rows)
+}
