@@ -63,6 +63,8 @@ These hold for every file and every choice of options.
 - That the grain has the chosen strength, and that its clumps are round and of the chosen size.
 - That each pixel's grain follows the curve at the luminance of the 5x5 pixels around it, and fades
   near 0 and the maximum.
+- That no channel moves by more than 3.25 times the strength that the curve gives its pixel, to the
+  nearest level.
 - That the grain doesn't repeat between regions, and that their edges don't show, across or down.
 - The arithmetic of the printed shift, against a plain model.
 - The messages and exit codes, and that a plain file's lines have at most 70 characters.

@@ -17,6 +17,14 @@ pub fn Color.map(self, f: fn(F64) -> F64) -> Color {
   Color { red: f(@red), green: f(@green), blue: f(@blue) }
 }
 
+pub fn Color.clamp(self, low: Color, high: Color) -> Color {
+  Color {
+    red: @red.clamp(low.red, high.red),
+    green: @green.clamp(low.green, high.green),
+    blue: @blue.clamp(low.blue, high.blue),
+  }
+}
+
 // This is what `*` does with two colors.
 pub fn Color.times(self, other: Color) -> Color {
   Color { red: @red * other.red, green: @green * other.green, blue: @blue * other.blue }

@@ -53,10 +53,13 @@ fn Film.amplitude(self, photo: Image, x: Int, y: Int) -> Color {
 // Is largest in the middle of a span, and falls toward 0 at both ends.
 fn taper(offset: Int, length: Int) -> F64 { (F64(offset) + 0.5) * (F64(length - offset) - 0.5) }
 
+// What's wanted for one pixel, and the standard deviation that its grain should have.
+data Grain { change: Color, amplitude: Color }
+
 // The grain for each pixel of a region, row by row, adding up to 0. The correction is
 // tapered, since an even one would show as a step at the region's edge.
-fn Film.changes(self, photo: Image, region: Region) -> List<Color> {
-  var changes = List<Color>(), weights = List<Color>()
+fn Film.grains(self, photo: Image, region: Region) -> List<Grain> {
+  var grains = List<Grain>(), weights = List<Color>()
   var excess = color.gray(0.0), total_weight = color.gray(0.0)
   for down in 0..region.height {
     for across in 0..region.width {
@@ -64,7 +67,7 @@ fn Film.changes(self, photo: Image, region: Region) -> List<Color> {
       amplitude = @amplitude(photo, x, y)
       change = amplitude * @noise(x, y)
       weight = amplitude * taper(across, region.width) * taper(down, region.height)
-      changes.push(change)
+      grains.push(Grain { change, amplitude })
       weights.push(weight)
       excess += change
       total_weight += weight
@@ -73,13 +76,24 @@ fn Film.changes(self, photo: Image, region: Region) -> List<Color> {
 
   // A channel with next to no weight has no grain to correct, and dividing by it could overflow.
   correction = excess * total_weight.map(total => if total > 1e-9 { 1.0 / total } else { 0.0 })
-  for at, weight in weights { changes[at] -= correction * weight }
-  changes
+  for at, weight in weights { grains[at].change -= correction * weight }
+  grains
+}
+
+// The noise itself stays just inside this, since it's at most 1 / noise_deviation.
+const max_deviations = 3.25
+
+// Where few pixels have grain, one can be handed most of a region's correction. This stops it at
+// what grain could do anyway, and leaves the rest to balancing, which only makes changes smaller.
+fn Grain.limited_change(self) -> Color {
+  @change.clamp(@amplitude * -max_deviations, @amplitude * max_deviations)
 }
 
 pub fn add(photo: Image, film: Film) -> Image {
   claim retouch.is_unclipped(photo, result)
   claim retouch.keeps_totals(photo, result, film.region_side())
 
-  retouch.apply(photo, film.region_side(), region => film.changes(photo, region))
+  retouch.apply(photo, film.region_side(), region => {
+    film.grains(photo, region).map(grain => grain.limited_change())
+  })
 }

@@ -253,16 +253,16 @@ test "a region's grain adds up to 0 before it's rounded" (
   film: Film,
 ) {
   photo = samples.speckled(width, height, max_value, film.seed)
-  changes = film.changes(photo, Region { left: 0, top: 0, width, height })
+  grains = film.grains(photo, Region { left: 0, top: 0, width, height })
   for channel in 0..3 {
-    expect changes.sum(change => change.level(channel)).abs() < 0.001
+    expect grains.sum(grain => grain.change.level(channel)).abs() < 0.001
   }
 }
 
 test "the faintest strength doesn't overflow the correction" {
   film = Film { ..usual, strength: 5e-324 }
-  changes = film.changes(flat(700, 1451), Region { left: 0, top: 0, width: 2, height: 2 })
-  expect changes.all(change => change.green.abs() < 0.001)
+  grains = film.grains(flat(700, 1451), Region { left: 0, top: 0, width: 2, height: 2 })
+  expect grains.all(grain => grain.change.green.abs() < 0.001)
 }
 
 test "a gray photo stays gray" {
