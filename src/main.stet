@@ -66,6 +66,8 @@ fn run(options: Options) {
   }
 
   // The shift is measured between those two photos, and is printed only once the new one is saved.
+  claim grain.add.calls.size <= 1
+  claim never uses Stdout except [Console.print]
   claim before Console.print(line) {
     io.save returned _ and any grain.add(before, film) returned after {
       line == shift_line(before, after, film.region_side())
