@@ -11,7 +11,7 @@ follows the luminance around each pixel. No region gets lighter or darker, and n
 |-|-|-|
 | `-o`, `--out` | required | The file to save, which can't be the input. |
 | `--size` | 2 | The rough width of a clump, in pixels, 1 or more. |
-| `--strength` | 4 | The grain's standard deviation, from 0 to 100 percent of full brightness. 2 is subtle and 10 is heavy. |
+| `--strength` | 4 | The grain's standard deviation, from 0 to 100 percent of full brightness. 2 is subtle and 10 is heavy, and no pixel gets more than 20. |
 | `--curve` | 60,100,40 | The percentage of that strength in the shadows, the midtones and the highlights. |
 | `--seed` | 0 | The pattern. The same seed and options always give the same file. |
 
@@ -24,7 +24,8 @@ The correction is exact, so that's always 0. With `-o /dev/stdout`, as in a pipe
 to standard error. It's left out if that leads to the new photo too.
 
 It exits with 1 if the photo isn't a valid PPM, and with 2 for a wrong option or a file that can't be
-read or saved. A 24-megapixel photo takes about 3 seconds on four cores, and 450 MB.
+read or saved. If the photo is saved but the shift can't be written to standard output, it exits with
+101, or 141 for a closed pipe. A 24-megapixel photo takes about 3 seconds on four cores, and 450 MB.
 
 ## What's proved
 These hold for every file and every choice of options.
@@ -65,8 +66,8 @@ These hold for every file and every choice of options.
   near 0 and the maximum.
 - That no channel moves by more than 3.25 times the strength that the curve gives its pixel, to the
   nearest level.
-- That the grain doesn't repeat between regions, and that their edges don't show, across or down.
+- That the grain doesn't repeat between regions, and that it has no step at their edges.
 - The arithmetic of the printed shift, against a plain model.
 - The messages and exit codes, and that a plain file's lines have at most 70 characters.
 - That nothing but the photo reaches `--out`, however the standard streams are connected.
-- That a link to the input counts as the input, and that a failed run leaves no half-written photo.
+- That a link to the input counts as the input, and that a failed run leaves no half-written file.
