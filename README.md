@@ -11,7 +11,7 @@ follows the luminance around each pixel. No region gets lighter or darker, and n
 |-|-|-|
 | `-o`, `--out` | required | The file to save, which can't be the input. |
 | `--size` | 2 | The rough width of a clump, in pixels, 1 or more. |
-| `--strength` | 4 | The grain's standard deviation, from 0 to 100 percent of full brightness. 2 is subtle and 10 is heavy, and no pixel gets more than 20. |
+| `--strength` | 4 | The grain's standard deviation, from 0 to 100 percent of full brightness. 2 is subtle and 10 is heavy. The deviation itself never goes above 20. |
 | `--curve` | 60,100,40 | The percentage of that strength in the shadows, the midtones and the highlights. |
 | `--seed` | 0 | The pattern. The same seed and options always give the same file. |
 
