@@ -34,3 +34,11 @@ pub fn Color.times(self, other: Color) -> Color {
 pub fn Color.luminance(self) -> F64 { 0.2126 * @red + 0.7152 * @green + 0.0722 * @blue }
 
 expect (gray(100.0).luminance() - 100.0).abs() < 1e-9
+
+pub const parts_per_level = 10_000
+
+// A pixel's luminance, in parts of a level. This is exact, where `luminance` can put a gray just
+// above or below its own level.
+pub fn brightness(pixel: Pixel) -> Int {
+  2126 * Int(pixel[0]) + 7152 * Int(pixel[1]) + 722 * Int(pixel[2])
+}

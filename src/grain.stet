@@ -3,6 +3,7 @@ import extra/perlin
 import ./color { Color }
 import ./curve { Curve, Percent }
 import ./image { Image }
+import ./mask { Mask }
 import ./regions { Region, Side }
 import ./retouch
 
@@ -58,13 +59,13 @@ data Grain { change: Color, amplitude: Color }
 
 // The grain for each pixel of a region, row by row, adding up to 0. The correction is
 // tapered, since an even one would show as a step at the region's edge.
-fn Film.grains(self, photo: Image, region: Region) -> List<Grain> {
+fn Film.grains(self, photo: Image, region: Region, mask: Mask = :everywhere) -> List<Grain> {
   var grains = List<Grain>(), weights = List<Color>()
   var excess = color.gray(0.0), total_weight = color.gray(0.0)
   for down in 0..region.height {
     for across in 0..region.width {
       (x, y) = (region.left + across, region.top + down)
-      amplitude = @amplitude(photo, x, y)
+      amplitude = @amplitude(photo, x, y) * mask.coverage(x, y)
       change = amplitude * @noise(x, y)
       weight = amplitude * taper(across, region.width) * taper(down, region.height)
       grains.push(Grain { change, amplitude })
@@ -89,11 +90,12 @@ fn Grain.limited_change(self) -> Color {
   @change.clamp(@amplitude * -max_deviations, @amplitude * max_deviations)
 }
 
-pub fn add(photo: Image, film: Film) -> Image {
+pub fn add(photo: Image, film: Film, mask: Mask = :everywhere) -> Image {
+  require mask.fits(photo)
   claim retouch.is_unclipped(photo, result)
   claim retouch.keeps_totals(photo, result, film.region_side())
 
   retouch.apply(photo, film.region_side(), region => {
-    film.grains(photo, region).map(grain => grain.limited_change())
+    film.grains(photo, region, mask).map(grain => grain.limited_change())
   })
 }

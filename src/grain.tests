@@ -279,3 +279,61 @@ test "the seed chooses the pattern" {
   expect add(flat(128), usual).rows == add(flat(128), usual).rows
   expect add(flat(128), usual).rows != add(flat(128), Film { ..usual, seed: 1 }).rows
 }
+
+// ## Masks
+
+test "an all-white mask gives the same photo as none" (
+  width: SmallLength,
+  height: SmallLength,
+  max_value: MaxValue,
+  white: MaxValue,
+  film: Film,
+) {
+  photo = samples.speckled(width, height, max_value, film.seed)
+  painting = samples.painted(width, height, white, (_, _) => [u16(white); 3])
+  expect add(photo, film, :painted(painting)).rows == add(photo, film).rows
+}
+
+test "with any mask the rules hold, and no pixel moves more than its coverage allows" (
+  width: SmallLength,
+  height: SmallLength,
+  max_value: MaxValue,
+  white: MaxValue,
+  film: Film,
+) {
+  photo = samples.speckled(width, height, max_value, film.seed)
+  painting = samples.marked(width, height, white, film.seed +% 1)
+  grainy = add(photo, film, :painted(painting))
+  expect_rules(photo, grainy, film.region_side())
+  for y, row in grainy.rows {
+    for x, pixel in row {
+      coverage = color.of(painting.rows[y][x]).luminance() / F64(white)
+      limit = (3.25 * coverage * asked_deviation(photo, film, x, y) + 1e-6).round()
+      for channel, was in photo.rows[y][x] {
+        expect (F64(pixel[channel]) - F64(was)).abs() <= limit
+      }
+    }
+  }
+}
+
+test "coverage multiplies the deviation, even where the grain has already faded" {
+  (level, full_deviation) = each((32768, 2621.0), (1000, 400.0))
+  photo = flat(u16(level), 65535)
+
+  // Each region has stripes of every coverage, from 0 to 1 in quarters.
+  stripes = samples.painted(96, 96, 4, (x, _) => [u16(x % 5); 3])
+  grainy = add(photo, usual, :painted(stripes))
+  for quarters in 0..=4 {
+    columns = List.filled_by(19, stripe => 5 * stripe + quarters)
+    measured = spread(grainy.rows.flat_map(row => columns.map(x => row[x])), 1, u16(level))
+    wanted = full_deviation * F64(quarters) / 4.0
+    expect 0.93 * wanted <= measured <= 1.07 * wanted
+  }
+}
+
+test "a region with one covered pixel stays unchanged" {
+  dots =
+    samples.painted(96, 96, 1, (x, y) => if x % 16 == 3 and y % 16 == 8 { [1; 3] } else { [0; 3] })
+  photo = flat(32768, 65535)
+  expect add(photo, Film { ..usual, strength: 20.0 }, :painted(dots)).rows == photo.rows
+}

@@ -1,0 +1,22 @@
+// Says where grain goes.
+import ./color
+import ./image { Image }
+
+pub type Mask = everywhere | painted(Image)
+
+pub fn Mask.fits(self, photo: Image) -> Bool {
+  match self {
+    :everywhere => true
+    :painted(painting) => painting.width == photo.width and painting.height == photo.height
+  }
+}
+
+// The share of its grain that a pixel gets. It's exactly 0 for black, and exactly 1 for white.
+pub fn Mask.coverage(self, x: Int, y: Int) -> F64 {
+  match self {
+    :everywhere => 1.0
+    :painted(painting) => {
+      F64(color.brightness(painting.rows[y][x])) / F64(color.parts_per_level * painting.max_value)
+    }
+  }
+}
