@@ -3,6 +3,7 @@ import io
 import ./curve { Curve, Percent }
 import ./grain { Film, GrainSize }
 import ./image { Image }
+import ./mask { Mask }
 import ./ppm
 import ./ppm_format as format
 import ./regions { Side }
@@ -16,7 +17,8 @@ data Options {
   strength: Percent = 4.0,  // the grain's standard deviation, out of full brightness
   // the percentage of that strength in shadows, midtones and highlights
   curve: Curve = curve.print_film,
-  seed: u64 = 0,  // another number gives another pattern
+  seed: u64 = 0,    // another number gives another pattern
+  mask: cli.File?,  // a PPM of the photo's size: white where grain goes, and black where it doesn't
 }
 
 Options is cli.Cli {
@@ -24,10 +26,17 @@ Options is cli.Cli {
   out as "-o --out FILE",
   size as "--size PIXELS",
   strength as "--strength PERCENT",
-  curve as "--curve S,M,H"
+  curve as "--curve S,M,H",
+  mask as "--mask FILE"
 }
 
-type WouldOverwriteInput {}
+table WouldOverwrite | what: LogLine {
+  photo              | "the input photo"
+  mask               | "the mask"
+}
+
+type InvalidFile { file: cli.File, problem: ppm.Problem }
+type WrongMaskSize { file: cli.File, mask: (Int, Int), photo: (Int, Int) }
 
 const stdout: Path = "/dev/stdout"
 const stderr: Path = "/dev/stderr"
@@ -47,13 +56,41 @@ spec fn keeps_rules(read: [u8], saved: [u8], before: Image, after: Image, side: 
     and retouch.keeps_totals(before, after, side)
 }
 
+// The caller passes the path too, since the limits can't tell which option `file` came from.
+fn read_ppm(file: cli.File, path: Path) -> ppm.File {
+  ppm.decode(io.read(path)) catch ppm.Problem(problem) { fail InvalidFile { file, problem } }
+}
+
+// A file that's the photo itself isn't read again, since a pipe can only be read once.
+fn read_image(file: cli.File, path: Path, input: Path, photo: Image) -> Image {
+  if io.is_same_file(path, input) { photo } else { read_ppm(file, path).image }
+}
+
+fn read_mask(options: Options, photo: Image) -> Mask {
+  file = options.mask else return :everywhere
+  painting = read_image(file, file.path(), options.input.path(), photo)
+  if (painting.width, painting.height) != (photo.width, photo.height) {
+    fail WrongMaskSize {
+      file,
+      mask: (painting.width, painting.height),
+      photo: (photo.width, photo.height),
+    }
+  }
+
+  :painted(painting)
+}
+
 fn run(options: Options) {
   claim never uses files except [files.read, io.save]
   claim io.save.calls.size <= 1
 
-  // It saves to --out, and only after finding that this isn't the original.
+  // It saves to --out, and only after finding that this isn't a file that it reads.
   claim before io.save(path, _, _) {
     path == options.out.path() and io.is_same_file(options.input.path(), path) returned false
+  }
+
+  claim before io.save(path, _, _) {
+    if options.mask is some(file) { io.is_same_file(file.path(), path) returned false }
   }
 
   // What's saved is the input's photo with grain, and it keeps the rules.
@@ -95,13 +132,17 @@ fn run(options: Options) {
 
   input = options.input.path()
   output = options.out.path()
-  if io.is_same_file(input, output) { fail WouldOverwriteInput {} }
+  if io.is_same_file(input, output) { fail WouldOverwrite.photo }
+  if options.mask is some(file) and io.is_same_file(file.path(), output) {
+    fail WouldOverwrite.mask
+  }
 
   // This has to be asked before the save, which puts a new file in the old one's place.
   is_stdout = io.is_same_file(output, stdout)
   is_stderr = io.is_same_file(output, stderr)
 
-  original = ppm.decode(io.read(input))
+  original = read_ppm(options.input, input)
+  mask = read_mask(options, original.image)
   film = Film {
     size: options.size,
     strength: options.strength,
@@ -109,7 +150,7 @@ fn run(options: Options) {
     seed: options.seed,
   }
 
-  grainy = grain.add(original.image, film)
+  grainy = grain.add(original.image, film, mask)
   io.save(output, ppm.encode(original.form, grainy))
 
   line = shift_line(original.image, grainy, film.region_side())
@@ -128,8 +169,12 @@ fn main() -> u8 {
   options = cli.read<Options>("film-grain") catch e { return cli.report(e) }
   run(options) catch e {
     return match e {
-      ppm.Problem(problem) => io.report(1, "film-grain: {options.input}: {problem.message}")
-      WouldOverwriteInput(_) => io.report(2, "film-grain: --out names the input photo")
+      InvalidFile { file, problem } => io.report(1, "film-grain: {file}: {problem.message}")
+      WrongMaskSize { file, mask, photo } => io.report(
+        1,
+        "film-grain: {file}: the mask is {mask.0}x{mask.1}, but the photo is {photo.0}x{photo.1}",
+      )
+      WouldOverwrite(input) => io.report(2, "film-grain: --out names {input.what}")
       io.Error(reason) => io.report(2, "film-grain: {reason}")
     }
   }

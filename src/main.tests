@@ -114,3 +114,83 @@ test "whatever fails, the output is the old file or the whole new one" with scen
     check_all_or_nothing("in.ppm -o out.ppm")
   })
 }
+
+// ## --mask
+
+const small_photo =
+  "P3\n3 2\n255\n120 110 100 130 120 110 140 130 120\n90 90 90 128 128 128 200 190 180\n"
+
+const feathered_mask =
+  "P3\n3 2\n65535\n0 0 0 32768 32768 32768 65535 65535 65535\n0 0 0 65535 0 0 65535 65535 65535\n"
+
+fn saved_photo(path: Str) -> Image {
+  ppm.decode(read_file_bytes(path) else panic("nothing was saved")).image
+}
+
+test "only the pixels that the mask covers get grain" with scenarios {
+  with_tool(() => {
+    write_file("photo.ppm", small_photo)
+    write_file("mask.ppm", feathered_mask)
+    expect run_command("photo.ppm -o done.ppm --mask mask.ppm --size 3") == success(24)
+    (before, after) = (saved_photo("photo.ppm"), saved_photo("done.ppm"))
+    expect after.rows.map(row => row[0]) == before.rows.map(row => row[0])
+    expect after.rows != before.rows
+  })
+}
+
+test "a mask that covers one pixel changes nothing" with scenarios {
+  with_tool(() => {
+    write_file("photo.ppm", small_photo)
+    write_file("mask.ppm", "P3\n3 2\n1\n0 0 0 0 0 0 0 0 0\n0 0 0 1 1 1 0 0 0\n")
+    expect run_command("photo.ppm -o done.ppm --mask mask.ppm --strength 15") == success(16)
+    expect read_file("done.ppm") == small_photo
+  })
+}
+
+test "an all-white mask, in either form, gives the same file as none" with scenarios {
+  white = ppm.encode(each(ppm.Form.all), samples.painted(18, 18, 300, (_, _) => [300; 3]))
+  with_tool(() => {
+    write_file("mask.ppm", white)
+    expect run_command("in.ppm -o masked.ppm --mask mask.ppm") == success(16)
+    expect run_command("in.ppm -o out.ppm") == success(16)
+    expect read_file("masked.ppm") == read_file("out.ppm")
+  })
+}
+
+test "the mask may be the photo itself" with scenarios {
+  with_tool(() => {
+    write_file("copy.ppm", flat_gray)
+    expect run_command("in.ppm -o itself.ppm --mask in.ppm") == success(16)
+    expect run_command("in.ppm -o out.ppm --mask copy.ppm") == success(16)
+    expect read_file("itself.ppm") == read_file("out.ppm")
+  })
+}
+
+test "a mask of another size is refused, with both sizes" with scenarios {
+  (width, height) = each((2, 3), (3, 3), (4, 2), (3, 1))
+  with_tool(() => {
+    write_file("photo.ppm", small_photo)
+    write_file("mask.ppm", ppm.encode(:plain, samples.painted(width, height, 1, (_, _) => [1; 3])))
+    expect run_command("photo.ppm -o done.ppm --mask mask.ppm")
+      == refusal(1, "mask.ppm: the mask is {width}x{height}, but the photo is 3x2")
+    expect read_file("done.ppm") is none
+  })
+}
+
+test "a mask that's missing or invalid is named, and nothing is saved" with scenarios {
+  with_tool(() => {
+    write_file("short.ppm", "P3 2 1 255 0 0 0")
+    expect run_command("in.ppm -o out.ppm --mask x") == refusal(2, "\"x\": no such file or folder")
+    expect run_command("in.ppm -o out.ppm --mask short.ppm")
+      == refusal(1, "short.ppm: it has too few pixels for its width and height")
+    expect read_file("out.ppm") is none
+  })
+}
+
+test "the mask is never overwritten" with scenarios {
+  with_tool(() => {
+    write_file("mask.ppm", flat_gray)
+    expect run_command("in.ppm -o ./mask.ppm --mask mask.ppm") == refusal(2, "--out names the mask")
+    expect read_file("mask.ppm") == flat_gray
+  })
+}

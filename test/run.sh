@@ -35,6 +35,21 @@ for other_name in link hard-link; do
   expect_text err 'names the input photo'
 done
 
+cp in other
+ln -s other other-link
+ln other other-hard-link
+for other_name in other-link other-hard-link; do
+  expect_exit 2 "$PROGRAM" in -o "$other_name" --mask other
+  expect_text err 'names the mask'
+  expect_exit 2 "$PROGRAM" in -o other --mask "$other_name"
+  expect_text err 'names the mask'
+done
+cmp in other
+
+# A photo from a pipe can be its own mask.
+cat in | expect_exit 0 "$PROGRAM" /dev/stdin -o piped --mask /dev/stdin
+cmp new piped
+
 expect_exit 2 "$PROGRAM" missing -o new
 expect_text err 'no such file or folder'
 
