@@ -58,3 +58,12 @@ pub fn marked(width: Length, height: Length, max_value: MaxValue, seed: u64) -> 
 
   Image(width, height, max_value, rows)
 }
+
+// A row of 32x32 squares. Each is a gray level, with pixels that alternate a step below and above
+// it, so that its deviation is that step.
+pub fn checkered(max_value: MaxValue, squares: [(Int, Int)]) -> Image {
+  painted(32 * squares.size, 32, max_value, (x, y) => {
+    (level, step) = squares[x / 32]
+    [u16(if (x + y) % 2 == 0 { level - step } else { level + step }); 3]
+  })
+}

@@ -1,0 +1,96 @@
+// Measures the grain that a scan already has.
+import parallel
+import sorted
+import ./color
+import ./curve { Curve, Percent }
+import ./image { Image, Pixel }
+
+// What was measured, rounded as it's printed.
+pub data Measured { strength: Percent, curve: Curve }
+
+pub type NoGrain {}
+
+// The scan is measured in squares of this side.
+const side = 32
+const area = side * side
+
+type Tone = shadows | midtones | highlights
+
+// The deviation is in parts of a level. It becomes a percentage only as it's rounded, so that one
+// which is exactly halfway stays so.
+data Square { tone: Tone, deviation: F64 }
+
+// How far a column or a row is from the middle of its square, in half pixels.
+fn from_middle(offset: Int) -> Int { 2 * offset - (side - 1) }
+
+// The sum of from_middle squared, over all of a square's pixels.
+const spread = area * (side * side - 1) / 3
+
+// What's left of a square's brightness, row by row, once the best-fitting plane is subtracted.
+// From the middle, the plane's height and its two slopes can each be fitted alone.
+fn without_plane(brightness: [Int]) -> List<F64> {
+  var total = 0, tilt_across = 0, tilt_down = 0
+  for at, value in brightness {
+    total += value
+    tilt_across += value * from_middle(at % side)
+    tilt_down += value * from_middle(at / side)
+  }
+
+  List.filled_by(area, at => {
+    tilt = tilt_across * from_middle(at % side) + tilt_down * from_middle(at / side)
+    F64(brightness[at]) - F64(total) / F64(area) - F64(tilt) / F64(spread)
+  })
+}
+
+// This compares whole numbers, so a square at exactly 1/3 or 2/3 is in the midtones.
+fn tone_of(brightness: [Int], max_value: Int) -> Tone {
+  thirds = 3 * brightness.sum()
+  white = area * color.parts_per_level * max_value
+  if thirds < white { :shadows } else if thirds > 2 * white { :highlights } else { :midtones }
+}
+
+// Returns none if any channel is at 0 or the maximum, where grain is cut off.
+fn square_at(scan: Image, left: Int, top: Int) -> Square? {
+  pixels: List<Pixel> = scan.rows[top..top + side].flat_map(row => row[left..left + side])
+  if pixels.any(pixel => pixel.any(level => level == 0 or level == scan.max_value)) { return none }
+
+  brightness = pixels.map(color.brightness)
+  grain = without_plane(brightness)
+  Square {
+    tone: tone_of(brightness, scan.max_value),
+    deviation: (grain.sum(value => value * value) / F64(area)).sqrt(),
+  }
+}
+
+fn whole_squares(scan: Image) -> List<Square> {
+  columns = scan.width / side
+  parallel
+    .filled_by(columns * (scan.height / side), at => {
+      square_at(scan, at % columns * side, at / columns * side)
+    })
+    .filter_map(square => square)
+}
+
+// Returns none if there are no values.
+fn median(values: [F64]) -> F64? { sorted.quantiles(values, [0.5]).map(found => found[0]) }
+
+pub fn measure(scan: Image) -> Measured {
+  squares = whole_squares(scan)
+  medians = Tone.all.map(tone => {
+    median(squares.filter(square => square.tone == tone).map(square => square.deviation))
+  })
+
+  found = medians.filter_map(deviation => deviation)
+  largest = found.max() else fail NoGrain {}
+
+  // A level has 10,000 parts, and the maximum value is 10,000 hundredths of a percent.
+  hundredths = (largest / F64(scan.max_value)).round()
+  if hundredths == 0.0 { fail NoGrain {} }
+
+  mean = found.sum() / F64(found.size)
+  shares = medians.map(deviation => (100.0 * (deviation else mean) / largest).round())
+  Measured {
+    strength: hundredths / 100.0,
+    curve: Curve { shadows: shares[0], midtones: shares[1], highlights: shares[2] },
+  }
+}

@@ -1,0 +1,160 @@
+import arrays
+import random
+import ./image { MaxValue }
+import ./samples
+
+// The strength and the curve, as text.
+fn levels_of(scan: Image) -> Text {
+  measured = measure(scan)
+  "{measured.strength} {measured.curve}"
+}
+
+test "the strength is the largest deviation, and the curve is each as a percentage of it" {
+  expect levels_of(samples.checkered(125, [(38, 2), (70, 5), (100, 1)])) == "4 40,100,20"
+  expect levels_of(samples.checkered(65535, [(60000, 999), (9000, 1500), (30000, 7)]))
+    == "2.29 100,0,67"
+}
+
+test "a range takes the median of its squares" {
+  expect levels_of(samples.checkered(100, [(50, 30), (50, 1), (50, 2)])) == "2 100,100,100"
+  expect levels_of(samples.checkered(100, [(50, 30), (50, 1), (50, 5), (50, 2)]))
+    == "3.5 100,100,100"
+}
+
+test "a range with no squares takes the mean of the others" {
+  expect levels_of(samples.checkered(100, [(20, 4), (80, 1)])) == "4 100,63,25"
+  expect levels_of(samples.checkered(100, [(20, 0), (50, 3)])) == "3 0,100,50"
+}
+
+test "a square at exactly 1/3 or 2/3 is in the midtones" {
+  third = each(85, 7, 100, 21845)
+  for level in [third, 2 * third] {
+    measured =
+      measure(samples.checkered(3 * third, [(third - 1, 1), (level, 4), (2 * third + 1, 2)]))
+    expect "{measured.curve}" == "25,100,50"
+  }
+}
+
+test "only the last step rounds, and halves go up" {
+  expect levels_of(samples.checkered(20000, [(3000, 1), (10000, 200), (17000, 201)]))
+    == "1.01 0,100,100"
+  expect levels_of(samples.checkered(20000, [(3000, 1), (10000, 8), (17000, 3)]))
+    == "0.04 13,100,38"
+  expect levels_of(samples.checkered(20000, [(10000, 1)])) == "0.01 100,100,100"
+}
+
+test "one channel of one pixel at 0 or the maximum leaves its square out" {
+  scan = samples.checkered(100, [(50, 2), (50, 10)])
+  (end, channel, spot) = (each(0, 100), each(0..3), each((32, 0), (63, 31)))
+  clipped = samples.painted(64, 32, 100, (x, y) => {
+    var pixel = scan.rows[y][x]
+    if (x, y) == spot { pixel[channel] = u16(end) }
+    pixel
+  })
+
+  expect levels_of(clipped) == "2 100,100,100"
+}
+
+test "a scan has no grain if no square is left, or its strength rounds to 0.00" {
+  expect measure(
+    samples.painted(31, 64, 255, (x, y) => [u16(100 + (x + y) % 2); 3])
+  ) fails NoGrain {}
+  expect measure(
+    samples.painted(64, 31, 255, (x, y) => [u16(100 + (x + y) % 2); 3])
+  ) fails NoGrain {}
+  expect measure(samples.checkered(255, [(5, 5), (250, 5)])) fails NoGrain {}
+  expect measure(samples.checkered(255, [(128, 0)])) fails NoGrain {}
+  expect measure(samples.checkered(20001, [(10000, 1)])) fails NoGrain {}
+}
+
+test "shading isn't grain" {
+  expect measure(
+    samples.painted(64, 64, 999, (x, y) => [u16(400 + 7 * x - 3 * y); 3])
+  ) fails NoGrain {}
+}
+
+// ## A plain model, from the ticket's words
+
+// Fits the plane by improving one of its terms at a time, until it settles.
+fn plain_deviation(brightness: [F64]) -> F64 {
+  var left = copy brightness
+  terms = [
+    List.filled(1024, 1.0),
+    List.filled_by(1024, at => F64(at % 32) / 31.0 - 0.45),
+    List.filled_by(1024, at => F64(at / 32) / 31.0 - 0.45),
+  ]
+  for _ in 0..12 {
+    for term in terms {
+      var overlap = 0.0
+      for at, value in left { overlap += value * term[at] }
+      amount = overlap / term.sum(value => value * value)
+      for at, value in term { left[at] -= amount * value }
+    }
+  }
+
+  (left.sum(value => value * value) / 1024.0).sqrt()
+}
+
+// The unrounded deviation of each range, as a percentage, or nothing if no square is left.
+fn plain_deviations(scan: Image) -> List<F64> {
+  full = F64(scan.max_value)
+  var squares = Map<(Int, Int), List<Pixel>>()
+  for y, row in scan.rows {
+    for x, pixel in row { squares.get_or_insert((x / 32, y / 32), []).push(pixel) }
+  }
+
+  var ranges = List.filled(3, List<F64>())
+  for _, pixels in squares {
+    if pixels.size < 1024 or pixels.any(pixel => pixel.has(0) or pixel.has(u16(scan.max_value))) {
+      continue
+    }
+
+    brightness = pixels.map(pixel => color.of(pixel).luminance() / full)
+    mean = brightness.sum() / 1024.0
+    range = if mean < 1.0 / 3.0 - 1e-13 { 0 } else if mean > 2.0 / 3.0 + 1e-13 { 2 } else { 1 }
+    ranges[range].push(100.0 * plain_deviation(brightness))
+  }
+
+  medians = ranges.map(range => {
+    ordered = range.sorted_by(deviation => deviation)
+    if ordered.is_empty() {
+      -1.0
+    } else {
+      (ordered[(range.size - 1) / 2] + ordered[range.size / 2]) / 2.0
+    }
+  })
+
+  found = medians.filter(deviation => deviation >= 0.0)
+  if found.is_empty() { return [] }
+  medians.map(deviation => if deviation < 0.0 { found.sum() / F64(found.size) } else { deviation })
+}
+
+// Each square has its own tone, shading and colored noise, and some reach the ends of the range.
+fn patchwork(width: Int, height: Int, max_value: MaxValue, seed: u64) -> Image {
+  var rng = random.new(seed)
+  looks = List.filled_by(16, _ => [rng.float(), rng.float() - 0.5, rng.float() - 0.5, rng.float()])
+  samples.painted(width, height, max_value, (x, y) => {
+    [tone, across, down, noise] = looks[y / 32 * 4 + x / 32]
+    shade = tone + (across * F64(x % 32) + down * F64(y % 32)) / 200.0
+    arrays.map([0; 3], _ => {
+      share = shade + noise * (rng.float() - 0.5) / 5.0
+      u16((share * F64(max_value + 1)).to_int_clamped(0, max_value))
+    })
+  })
+}
+
+test "the strength and the curve match a plain model" (max_value: MaxValue, seed: u64) {
+  var rng = random.new(~seed)
+  scan = patchwork(20 + rng.below(109), 20 + rng.below(109), max_value, seed)
+  wanted = plain_deviations(scan)
+  strength = wanted.max() else 0.0
+  measured = measure(scan) catch NoGrain {} {
+    expect strength < 0.005 + 1e-9
+    return
+  }
+
+  expect measured.strength > 0.0 and (measured.strength - strength).abs() < 0.005 + 1e-9
+  for range, share in [measured.curve.shadows, measured.curve.midtones, measured.curve.highlights] {
+    expect share == share.round() and (share - 100.0 * wanted[range] / strength).abs() < 0.5 + 1e-6
+  }
+}
