@@ -3,10 +3,11 @@ import parallel
 import sorted
 import ./color
 import ./curve { Curve, Percent }
+import ./grain { GrainSize }
 import ./image { Image, Pixel }
 
 // What was measured, rounded as it's printed.
-pub data Measured { strength: Percent, curve: Curve }
+pub data Measured { size: GrainSize, strength: Percent, curve: Curve }
 
 pub type NoGrain {}
 
@@ -17,8 +18,8 @@ const area = side * side
 type Tone = shadows | midtones | highlights
 
 // The deviation is in parts of a level. It becomes a percentage only as it's rounded, so that one
-// which is exactly halfway stays so.
-data Square { tone: Tone, deviation: F64 }
+// which is exactly halfway stays so. A square with no deviation has no reach.
+data Square { tone: Tone, deviation: F64, reach: F64? }
 
 // How far a column or a row is from the middle of its square, in half pixels.
 fn from_middle(offset: Int) -> Int { 2 * offset - (side - 1) }
@@ -42,6 +43,39 @@ fn without_plane(brightness: [Int]) -> List<F64> {
   })
 }
 
+// The mean product of the values that are this far apart in a square, across and down.
+fn covariance(residue: [F64], distance: Int) -> F64 {
+  var total = 0.0
+  for line in 0..side {
+    for near in 0..side - distance {
+      far = near + distance
+      total += residue[line * side + near] * residue[line * side + far]
+      total += residue[near * side + line] * residue[far * side + line]
+    }
+  }
+
+  total / F64(2 * side * (side - distance))
+}
+
+// The distance at which the correlation of two pixels first falls to 1/2. It's interpolated between
+// whole pixels, and is at most as far as a square can show.
+fn reach(residue: [F64], variance: F64) -> F64 {
+  var nearer = 1.0
+  for distance in 1..side {
+    correlation = covariance(residue, distance) / variance
+    if correlation <= 0.5 {
+      return F64(distance) - (0.5 - correlation) / (nearer - correlation)
+    }
+
+    nearer = correlation
+  }
+
+  F64(side - 1)
+}
+
+// This line was fitted to the program's own grain at sizes 1 to 8, and changes with Film.noise.
+fn size_for(reach: F64) -> F64 { max(3.5 * reach - 0.6, 1.0) }
+
 // This compares whole numbers, so a square at exactly 1/3 or 2/3 is in the midtones.
 fn tone_of(brightness: [Int], max_value: Int) -> Tone {
   thirds = 3 * brightness.sum()
@@ -55,10 +89,12 @@ fn square_at(scan: Image, left: Int, top: Int) -> Square? {
   if pixels.any(pixel => pixel.any(level => level == 0 or level == scan.max_value)) { return none }
 
   brightness = pixels.map(color.brightness)
-  grain = without_plane(brightness)
+  residue = without_plane(brightness)
+  variance = residue.sum(value => value * value) / F64(area)
   Square {
     tone: tone_of(brightness, scan.max_value),
-    deviation: (grain.sum(value => value * value) / F64(area)).sqrt(),
+    deviation: variance.sqrt(),
+    reach: if variance > 0.0 { reach(residue, variance) } else { none },
   }
 }
 
@@ -89,7 +125,9 @@ pub fn measure(scan: Image) -> Measured {
 
   mean = found.sum() / F64(found.size)
   shares = medians.map(deviation => (100.0 * (deviation else mean) / largest).round())
+  usual_reach = median(squares.filter_map(square => square.reach)) else panic("a square has grain")
   Measured {
+    size: (size_for(usual_reach) * 10.0).round() / 10.0,
     strength: hundredths / 100.0,
     curve: Curve { shadows: shares[0], midtones: shares[1], highlights: shares[2] },
   }

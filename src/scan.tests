@@ -1,5 +1,6 @@
 import arrays
 import random
+import ./grain { Film }
 import ./image { MaxValue }
 import ./samples
 
@@ -71,6 +72,45 @@ test "shading isn't grain" {
   expect measure(
     samples.painted(64, 64, 999, (x, y) => [u16(400 + 7 * x - 3 * y); 3])
   ) fails NoGrain {}
+}
+
+// ## The size
+
+fn grainy_gray(size: GrainSize, seed: u64, max_value: MaxValue = 255) -> Image {
+  gray = samples.painted(256, 256, max_value, (_, _) => [u16((max_value + 1) / 2); 3])
+  grain.add(gray, Film { size, strength: 4.0, curve: curve.print_film, seed })
+}
+
+test "this program's grain measures within half a pixel or 15%, at sizes 1 to 8" {
+  halves = each(2..=16)
+  size = F64(halves) / 2.0
+  measured = measure(grainy_gray(size, u64(halves), each(255, 65535)))
+  expect (measured.size - size).abs() <= max(0.5, 0.15 * size)
+}
+
+test "shading, smooth patches and a few edges hardly change the size" {
+  grainy = grainy_gray(3.0, 0, 65535)
+  scan = samples.painted(256, 256, 65535, (x, y) => {
+    shade = 40 * x - 30 * y + if y >= 240 { 12000 } else { 0 }
+    [u16(shade + if x < 160 { 10000 } else { Int(grainy.rows[y][x][1]) }); 3]
+  })
+
+  expect (measure(scan).size - measure(grainy).size).abs() < 0.15
+}
+
+test "the size follows README.md's rule, across and down alike" {
+  // The correlation is 1 along these stripes. Across them it's -1/31 at 1 pixel. Those average
+  // 15/31, so the reach is 31/32.
+  is_upright = each(true, false)
+  stripes = samples.painted(32, 32, 255, (x, y) => {
+    [u16([100, 110, 110, 100][(if is_upright { x } else { y }) % 4]); 3]
+  })
+
+  expect measure(stripes).size == 2.8
+}
+
+test "the size is at least 1" {
+  expect measure(samples.checkered(255, [(128, 9)])).size == 1.0
 }
 
 // ## A plain model, from the ticket's words
