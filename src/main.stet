@@ -8,18 +8,22 @@ import ./ppm
 import ./ppm_format as format
 import ./regions { Side }
 import ./retouch
+import ./scan { Measured }
 
 // Adds film grain to a PPM photo, without changing any region's brightness or clipping highlights.
 data Options {
-  input: cli.File,          // the photo to read
-  out: cli.File,            // where to save the new photo
-  size: GrainSize = 2.0,    // the width of a clump of grain
-  strength: Percent = 4.0,  // the grain's standard deviation, out of full brightness
-  // the percentage of that strength in shadows, midtones and highlights
-  curve: Curve = curve.print_film,
+  input: cli.File,     // the photo to read
+  out: cli.File,       // where to save the new photo
+  size: GrainSize?,    // the width of a clump of grain (2 by default)
+  strength: Percent?,  // the grain's standard deviation, out of full brightness (4 by default)
+  // the percentage of that strength in shadows, midtones and highlights (60,100,40 by default)
+  curve: Curve?,
   seed: u64 = 0,    // another number gives another pattern
   mask: cli.File?,  // a PPM of the photo's size: white where grain goes, and black where it doesn't
+  scan: cli.File?,  // a PPM whose grain gives the size, strength and curve, unless they're given
 }
+  where scan is none or size is none or strength is none or curve is none,
+    "--match has nothing to measure if --size, --strength and --curve are all given"
 
 Options is cli.Cli {
   input as "INPUT",
@@ -27,12 +31,14 @@ Options is cli.Cli {
   size as "--size PIXELS",
   strength as "--strength PERCENT",
   curve as "--curve S,M,H",
-  mask as "--mask FILE"
+  mask as "--mask FILE",
+  scan as "--match FILE"
 }
 
 table WouldOverwrite | what: LogLine {
   photo              | "the input photo"
   mask               | "the mask"
+  scan               | "the scan"
 }
 
 type InvalidFile { file: cli.File, problem: ppm.Problem }
@@ -80,6 +86,20 @@ fn read_mask(options: Options, photo: Image) -> Mask {
   :painted(painting)
 }
 
+fn measure_scan(options: Options, photo: Image) -> Measured? {
+  file = try options.scan
+  scan.measure(read_image(file, file.path(), options.input.path(), photo))
+}
+
+fn chosen_film(options: Options, measured: Measured?) -> Film {
+  Film {
+    size: options.size else measured?.size else 2.0,
+    strength: options.strength else measured?.strength else 4.0,
+    curve: options.curve else measured?.curve else curve.print_film,
+    seed: options.seed,
+  }
+}
+
 fn run(options: Options) {
   claim never uses files except [files.read, io.save]
   claim io.save.calls.size <= 1
@@ -93,6 +113,10 @@ fn run(options: Options) {
     if options.mask is some(file) { io.is_same_file(file.path(), path) returned false }
   }
 
+  claim before io.save(path, _, _) {
+    if options.scan is some(file) { io.is_same_file(file.path(), path) returned false }
+  }
+
   // What's saved is the input's photo with grain, and it keeps the rules.
   claim before io.save(_, saved, _) {
     any io.read(path, _) returned read {
@@ -102,18 +126,18 @@ fn run(options: Options) {
     }
   }
 
-  // The shift is measured between those two photos, and is printed only once the new one is saved.
+  // The summary is of those two photos and their film, and is printed only after the save.
   claim grain.add.calls.size <= 1
   claim never uses Stdout except [Console.print]
-  claim before Console.print(line) {
+  claim before Console.print(lines) {
     io.save returned _ and any grain.add(before, film) returned after {
-      line == shift_line(before, after, film.region_side())
+      lines == summary(options, film, before, after)
     }
   }
 
-  claim before io.print_error(line) {
+  claim before io.print_error(lines) {
     io.save returned _ and any grain.add(before, film) returned after {
-      line == shift_line(before, after, film.region_side())
+      lines == summary(options, film, before, after)
     }
   }
 
@@ -137,24 +161,39 @@ fn run(options: Options) {
     fail WouldOverwrite.mask
   }
 
+  if options.scan is some(file) and io.is_same_file(file.path(), output) {
+    fail WouldOverwrite.scan
+  }
+
   // This has to be asked before the save, which puts a new file in the old one's place.
   is_stdout = io.is_same_file(output, stdout)
   is_stderr = io.is_same_file(output, stderr)
 
   original = read_ppm(options.input, input)
   mask = read_mask(options, original.image)
-  film = Film {
-    size: options.size,
-    strength: options.strength,
-    curve: options.curve,
-    seed: options.seed,
-  }
-
+  film = chosen_film(options, measure_scan(options, original.image))
   grainy = grain.add(original.image, film, mask)
   io.save(output, ppm.encode(original.form, grainy))
 
-  line = shift_line(original.image, grainy, film.region_side())
-  if not is_stdout { Console.print(line) } else if not is_stderr { io.print_error(line) }
+  lines = summary(options, film, original.image, grainy)
+  if not is_stdout { Console.print(lines) } else if not is_stderr { io.print_error(lines) }
+}
+
+fn summary(options: Options, film: Film, before: Image, after: Image) -> Text {
+  require before.width == after.width, before.height == after.height
+  claim never panics
+
+  shift = shift_line(before, after, film.region_side())
+  if options.scan is none { shift } else { "{matched_line(options, film)}\n{shift}" }
+}
+
+// The settings that weren't given, as they'd be typed.
+fn matched_line(options: Options, film: Film) -> Text {
+  var line = "matched:"
+  if options.size is none { line.add(" --size {film.size.to_fixed(1)}") }
+  if options.strength is none { line.add(" --strength {film.strength.to_fixed(2)}") }
+  if options.curve is none { line.add(" --curve {film.curve}") }
+  line
 }
 
 fn shift_line(before: Image, after: Image, side: Side) -> Text {
@@ -174,6 +213,7 @@ fn main() -> u8 {
         1,
         "film-grain: {file}: the mask is {mask.0}x{mask.1}, but the photo is {photo.0}x{photo.1}",
       )
+      scan.NoGrain(_) => io.report(1, "film-grain: the scan has no grain to match")
       WouldOverwrite(input) => io.report(2, "film-grain: --out names {input.what}")
       io.Error(reason) => io.report(2, "film-grain: {reason}")
     }

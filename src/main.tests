@@ -177,20 +177,128 @@ test "a mask of another size is refused, with both sizes" with scenarios {
   })
 }
 
-test "a mask that's missing or invalid is named, and nothing is saved" with scenarios {
+test "a mask or a scan that's missing or invalid is named, and nothing is saved" with scenarios {
+  option = each("--mask", "--match")
   with_tool(() => {
     write_file("short.ppm", "P3 2 1 255 0 0 0")
-    expect run_command("in.ppm -o out.ppm --mask x") == refusal(2, "\"x\": no such file or folder")
-    expect run_command("in.ppm -o out.ppm --mask short.ppm")
+    expect run_command("in.ppm -o out.ppm {option} x")
+      == refusal(2, "\"x\": no such file or folder")
+    expect run_command("in.ppm -o out.ppm {option} short.ppm")
       == refusal(1, "short.ppm: it has too few pixels for its width and height")
     expect read_file("out.ppm") is none
   })
 }
 
-test "the mask is never overwritten" with scenarios {
+test "the mask and the scan are never overwritten" with scenarios {
+  (option, what) = each(("--mask", "mask"), ("--match", "scan"))
   with_tool(() => {
-    write_file("mask.ppm", flat_gray)
-    expect run_command("in.ppm -o ./mask.ppm --mask mask.ppm") == refusal(2, "--out names the mask")
-    expect read_file("mask.ppm") == flat_gray
+    write_file("mine.ppm", flat_gray)
+    expect run_command("in.ppm -o ./mine.ppm {option} mine.ppm")
+      == refusal(2, "--out names the {what}")
+    expect read_file("mine.ppm") == flat_gray
+  })
+}
+
+// ## --match
+
+fn matched(settings: Str, side: Int) -> CommandResult {
+  CommandResult { stdout: "matched: {settings}\n{success(side).stdout}" }
+}
+
+fn with_scan(scene: fn()) {
+  with_tool(() => {
+    write_file("photo.ppm", small_photo)
+    write_file("mask.ppm", feathered_mask)
+    write_file("scan.ppm", ppm.encode(:raw, samples.checkered(125, [(38, 2), (70, 5), (100, 1)])))
+    scene()
+  })
+}
+
+test "an option that's given, even at its default, replaces just its own measurement"
+    with scenarios {
+  (given, printed, side) = each(
+    ("--seed 1", "--size 1.0 --strength 4.00 --curve 40,100,20", 16),
+    ("--size 2", "--strength 4.00 --curve 40,100,20", 16),
+    ("--strength 4", "--size 1.0 --curve 40,100,20", 16),
+    ("--curve 60,100,40", "--size 1.0 --strength 4.00", 16),
+    ("--mask mask.ppm --size 4 --strength 4", "--curve 40,100,20", 32),
+    ("--size 3 --curve 1,2,3", "--strength 4.00", 24),
+    ("--strength 9 --curve 60,100,40", "--size 1.0", 16),
+  )
+  with_scan(() => {
+    expect run_command("photo.ppm -o done.ppm --match scan.ppm {given}") == matched(printed, side)
+    expect run_command("photo.ppm -o typed.ppm {printed} {given}") == success(side)
+    expect read_file("done.ppm") == read_file("typed.ppm")
+  })
+}
+
+test "a scan can match itself, past its detail, shading, color, clipping and edge" with scenarios {
+  checkers = samples.checkered(125, [(70, 20), (50, 3), (70, 2), (100, 2), (38, 1), (38, 2)])
+  mixed = samples.painted(162, 32, 125, (x, y) => {
+    level = checkers.rows[y][x][1]
+    match x / 32 {
+      1 => [level + u16(x - 32); 3]
+      3 => [105, level, 97]
+      4 if (x, y) == (140, 9) => [level, level, 125]
+      else => [level; 3]
+    }
+  })
+
+  with_tool(() => {
+    write_file("scan.ppm", ppm.encode(:raw, mixed))
+    expect run_command("scan.ppm -o done.ppm --match scan.ppm --size 1")
+      == matched("--strength 2.40 --curve 74,100,48", 16)
+  })
+}
+
+test "typing the printed settings gives the very same file" with scenarios {
+  size = each(1.3, 2.6, 5.9)
+  ramp = samples.painted(96, 32, 65535, (x, _) => [u16(8000 + 500 * x); 3])
+  grainy = grain.add(ramp, Film { size, strength: size, curve: curve.print_film, seed: 5 })
+  with_tool(() => {
+    write_file("ramp.ppm", ppm.encode(:raw, ramp))
+    write_file("scan.ppm", ppm.encode(:raw, grainy))
+    [settings, shift] = run_command("ramp.ppm -o done.ppm --match scan.ppm").stdout.lines()
+      else panic("two lines are printed")
+    expect run_command("ramp.ppm -o typed.ppm {settings.trim_prefix("matched: ")}")
+      == CommandResult { stdout: "{shift}\n" }
+    expect read_file_bytes("done.ppm") == read_file_bytes("typed.ppm")
+  })
+}
+
+test "every rounded size and strength reads back as the same number" {
+  for units in 1..=10000 {
+    (size, strength) = (F64(units) / 10.0, F64(units) / 100.0)
+    expect size.to_fixed(1).to_float() == size and strength.to_fixed(2).to_float() == strength
+  }
+}
+
+test "a scan with no grain is refused, even if the strength is given" with scenarios {
+  (name, given) = (each("shaded.ppm", "in.ppm"), each("--seed 0", "--strength 4"))
+  with_tool(() => {
+    shaded = samples.painted(32, 32, 125, (x, y) => [u16(40 + x + y); 3])
+    write_file("shaded.ppm", ppm.encode(:raw, shaded))
+    expect run_command("in.ppm -o out.ppm --match {name} {given}")
+      == refusal(1, "the scan has no grain to match")
+    expect read_file("out.ppm") is none
+  })
+}
+
+test "--match is refused if all three settings are given" with scenarios {
+  with_scan(() => {
+    outcome =
+      run_command("in.ppm -o out.ppm --match scan.ppm --size 2 --strength 4 --curve 60,100,40")
+    expect outcome.exit_code == 2 and outcome.stdout == ""
+    expect outcome.stderr.contains("--match has nothing to measure")
+    expect read_file("out.ppm") is none
+  })
+}
+
+test "a run that's refused prints no settings, though the scan has grain" with scenarios {
+  with_scan(() => {
+    expect run_command("in.ppm -o out.ppm --match scan.ppm --mask mask.ppm")
+      == refusal(1, "mask.ppm: the mask is 3x2, but the photo is 18x18")
+    expect run_command("in.ppm -o no/out.ppm --match scan.ppm")
+      == refusal(2, "\"no/out.ppm\": no such file or folder")
   })
 }

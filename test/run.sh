@@ -43,6 +43,10 @@ for other_name in other-link other-hard-link; do
   expect_text err 'names the mask'
   expect_exit 2 "$PROGRAM" in -o other --mask "$other_name"
   expect_text err 'names the mask'
+  expect_exit 2 "$PROGRAM" in -o "$other_name" --match other
+  expect_text err 'names the scan'
+  expect_exit 2 "$PROGRAM" in -o other --match "$other_name"
+  expect_text err 'names the scan'
 done
 cmp in other
 
