@@ -42,6 +42,7 @@ fn scaled_down(amounts: [u16], target: Int) -> List<u16> {
 fn rounded_within(change: F64, room: Int) -> u16 {
   require 0 <= room <= 65535
   claim result <= room
+  claim if change == 0.0 { result == 0 }
 
   u16((change + 0.5).to_int_clamped(0, room))
 }
@@ -53,6 +54,9 @@ pub fn apply(levels: [u16], changes: [F64], max_value: MaxValue) -> List<u16> {
   proved require every level in levels { level <= max_value }
 
   claim is_balanced(levels, result, max_value)
+  claim every at in 0..levels.size {
+    if changes[at] == 0.0 { result[at] == levels[at] }
+  }
 
   count = levels.size
   wanted_rises =

@@ -94,8 +94,9 @@ pub fn add(photo: Image, film: Film, mask: Mask = :everywhere) -> Image {
   require mask.fits(photo)
   claim retouch.is_unclipped(photo, result)
   claim retouch.keeps_totals(photo, result, film.region_side())
+  claim retouch.keeps_uncovered(photo, result, mask)
 
-  retouch.apply(photo, film.region_side(), region => {
+  retouch.apply(photo, film.region_side(), mask, region => {
     film.grains(photo, region, mask).map(grain => grain.limited_change())
   })
 }

@@ -62,6 +62,19 @@ spec fn keeps_rules(read: [u8], saved: [u8], before: Image, after: Image, side: 
     and retouch.keeps_totals(before, after, side)
 }
 
+// The mask is the picture in the file that --mask names, which may be the photo.
+spec fn is_mask_asked_for(mask: Mask, options: Options, photo: Image) -> Bool {
+  if options.mask is some(file) {
+    mask is :painted(painting)
+      and ((painting == photo and io.is_same_file(file.path(), options.input.path()) returned true)
+        or any io.read(path, _) returned read {
+          path == file.path() and format.contents(read).is_photo(painting)
+        })
+  } else {
+    mask is :everywhere
+  }
+}
+
 // The caller passes the path too, since the limits can't tell which option `file` came from.
 fn read_ppm(file: cli.File, path: Path) -> ppm.File {
   ppm.decode(io.read(path)) catch ppm.Problem(problem) { fail InvalidFile { file, problem } }
@@ -123,6 +136,13 @@ fn run(options: Options) {
       path == options.input.path() and any grain.add(before, film) returned after {
         keeps_rules(read, saved, before, after, film.region_side())
       }
+    }
+  }
+
+  // It's unchanged wherever the picture in the mask's file is black.
+  claim before io.save(_, _, _) {
+    any grain.add(before, _, mask) returned after {
+      is_mask_asked_for(mask, options, before) and retouch.keeps_uncovered(before, after, mask)
     }
   }
 

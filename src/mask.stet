@@ -11,6 +11,10 @@ pub fn Mask.fits(self, photo: Image) -> Bool {
   }
 }
 
+pub fn Mask.is_black(self, x: Int, y: Int) -> Bool {
+  self is :painted(painting) and painting.rows[y][x] == [0, 0, 0]
+}
+
 // The share of its grain that a pixel gets. It's exactly 0 for black, and exactly 1 for white.
 pub fn Mask.coverage(self, x: Int, y: Int) -> F64 {
   match self {

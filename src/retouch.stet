@@ -5,6 +5,7 @@ import parallel
 import ./balance
 import ./color { Color }
 import ./image { Channel, Image, Pixel }
+import ./mask { Mask }
 import ./regions { Region, Side }
 
 // The photo keeps its size and its maximum value, and no channel is newly at that maximum.
@@ -37,6 +38,16 @@ pub spec fn keeps_totals(before: Image, after: Image, side: Side) -> Bool {
   }
 }
 
+// Wherever the mask is black, the pixel is exactly as it was.
+pub spec fn keeps_uncovered(before: Image, after: Image, mask: Mask) -> Bool {
+  :painted(painting) = mask else return true
+  every y in 0..before.height {
+    every x in 0..before.width {
+      if painting.rows[y][x] == [0, 0, 0] { after.rows[y][x] == before.rows[y][x] }
+    }
+  }
+}
+
 // The new levels of one region, for each channel.
 type Patch = List<List<u16>>
 
@@ -54,13 +65,42 @@ spec fn are_balanced(patches: [List<Patch>], photo: Image, side: Side) -> Bool {
   }
 }
 
-fn balanced_patch(photo: Image, region: Region, changes: [Color]) -> Patch {
+spec fn spares_black(patch: Patch, photo: Image, region: Region, mask: Mask) -> Bool {
+  every channel in 0..3 {
+    every at in 0..region.width * region.height {
+      if mask.is_black(region.left + at % region.width, region.top + at / region.width) {
+        patch[channel][at] == region.levels(photo, channel)[at]
+      }
+    }
+  }
+}
+
+spec fn all_spare_black(patches: [List<Patch>], photo: Image, side: Side, mask: Mask) -> Bool {
+  every row in 0..patches.size {
+    every column in 0..patches[row].size {
+      spares_black(patches[row][column], photo, regions.at(photo, side, column, row), mask)
+    }
+  }
+}
+
+// A pixel where the mask is black gets no change, whatever was asked for it.
+fn balanced_patch(photo: Image, region: Region, mask: Mask, changes: [Color]) -> Patch {
+  require mask.fits(photo), changes.size == region.width * region.height
   claim is_balanced(result, photo, region)
+  claim spares_black(result, photo, region, mask)
+
+  is_black = List.filled_by(changes.size, at => {
+    mask.is_black(region.left + at % region.width, region.top + at / region.width)
+  })
 
   List.filled_by(3, channel => {
     balance.apply(
       region.levels(photo, channel),
-      changes.map(change => change.level(channel)),
+      List.filled_by(changes.size, at => if is_black[at] {
+        0.0
+      } else {
+        changes[at].level(channel)
+      }),
       photo.max_value,
     )
   })
@@ -77,6 +117,7 @@ fn assemble(photo: Image, side: Side, patches: [List<Patch>]) -> Image {
   proved require are_balanced(patches, photo, side)
   claim is_unclipped(photo, result)
   claim keeps_totals(photo, result, side)
+  claim is_assembled(result, photo, side, patches)
 
   rows = parallel.filled_by(
     photo.height,
@@ -108,16 +149,25 @@ fn assemble(photo: Image, side: Side, patches: [List<Patch>]) -> Image {
 }
 
 // `changes` gives the change that's wanted for each pixel of a region, row by row.
-pub fn apply(photo: Image, side: Side, changes: pure fn(Region) -> List<Color>) -> Image {
+pub fn apply(
+  photo: Image,
+  side: Side,
+  mask: Mask,
+  changes: pure fn(Region) -> List<Color>,
+) -> Image {
+  require mask.fits(photo)
   claim is_unclipped(photo, result)
   claim keeps_totals(photo, result, side)
+  claim keeps_uncovered(photo, result, mask)
 
   patches = parallel.filled_by(regions.rows(photo, side), row => {
     List.filled_by(regions.columns(photo, side), column => {
       region = regions.at(photo, side, column, row)
-      balanced_patch(photo, region, changes(region))
+      balanced_patch(photo, region, mask, changes(region))
     })
   })
 
-  assemble(photo, side, patches)
+  after = assemble(photo, side, patches)
+  proof uncovered_pixels_are_kept(after, photo, side, patches, mask)
+  after
 }

@@ -72,3 +72,43 @@ proof fn region_keeps_total(
 
   prove region.levels(after, channel) == levels
 }
+
+proof fn black_pixel_is_kept(
+  photo: Image,
+  side: Side,
+  patches: [List<Patch>],
+  mask: Mask,
+  x: Int,
+  y: Int,
+) {
+  require mask.fits(photo), 0 <= x < photo.width, 0 <= y < photo.height
+  require are_balanced(patches, photo, side), all_spare_black(patches, photo, side, mask)
+  claim if mask.is_black(x, y) { pixel_at(photo, side, patches, x, y) == photo.rows[y][x] }
+
+  spec region = regions.at(photo, side, x / side, y / side)
+  spec at = (y - region.top) * region.width + (x - region.left)
+  prove region.left + at % region.width == x and region.top + at / region.width == y
+  prove 0 <= at < region.width * region.height
+  prove is_balanced(patches[y / side][x / side], photo, region)
+  prove spares_black(patches[y / side][x / side], photo, region, mask)
+}
+
+proof fn uncovered_pixels_are_kept(
+  after: Image,
+  photo: Image,
+  side: Side,
+  patches: [List<Patch>],
+  mask: Mask,
+) {
+  require mask.fits(photo), are_balanced(patches, photo, side)
+  require all_spare_black(patches, photo, side, mask), is_assembled(after, photo, side, patches)
+  claim keeps_uncovered(photo, after, mask)
+
+  prove every y in 0..photo.height {
+    every x in 0..photo.width {
+      if mask.is_black(x, y) { after.rows[y][x] == photo.rows[y][x] }
+    }
+  } by {
+    black_pixel_is_kept(photo, side, patches, mask, x, y)
+  }
+}
