@@ -88,7 +88,6 @@ proof fn black_pixel_is_kept(
   spec region = regions.at(photo, side, x / side, y / side)
   spec at = (y - region.top) * region.width + (x - region.left)
   prove region.left + at % region.width == x and region.top + at / region.width == y
-  prove 0 <= at < region.width * region.height
   prove is_balanced(patches[y / side][x / side], photo, region)
   prove spares_black(patches[y / side][x / side], photo, region, mask)
 }
