@@ -183,7 +183,10 @@ fn patchwork(width: Int, height: Int, max_value: MaxValue, seed: u64) -> Image {
   })
 }
 
-test "the strength and the curve match a plain model" (max_value: MaxValue, seed: u64) {
+test "the strength and the curve match a plain model, and all are rounded as printed" (
+  max_value: MaxValue,
+  seed: u64,
+) {
   var rng = random.new(~seed)
   scan = patchwork(20 + rng.below(109), 20 + rng.below(109), max_value, seed)
   wanted = plain_deviations(scan)
@@ -193,6 +196,8 @@ test "the strength and the curve match a plain model" (max_value: MaxValue, seed
     return
   }
 
+  expect measured.size.to_fixed(1).to_float() == measured.size
+  expect measured.strength.to_fixed(2).to_float() == measured.strength
   expect measured.strength > 0.0 and (measured.strength - strength).abs() < 0.005 + 1e-9
   for range, share in [measured.curve.shadows, measured.curve.midtones, measured.curve.highlights] {
     expect share == share.round() and (share - 100.0 * wanted[range] / strength).abs() < 0.5 + 1e-6

@@ -7,34 +7,64 @@ import subprocess
 WIDTH, HEIGHT, SIDE = 6001, 4003, 16
 HEADER = b"P6\n%d %d\n255\n" % (WIDTH, HEIGHT)
 STRIDE = 3 * WIDTH
+SHIFT = "largest shift in a region's mean: 0.000 levels (16x16 regions)\n"
 
 # Each row starts one pixel further into the same random bytes.
 pool = random.Random(1).randbytes(STRIDE + 3 * HEIGHT)
 before = b"".join(pool[3 * y : 3 * y + STRIDE] for y in range(HEIGHT))
-with open("in.ppm", "wb") as file:
-    file.write(HEADER + before)
 
-command = [os.environ["PROGRAM"], "in.ppm", "-o", "out.ppm", "--strength", "30"]
-printed = subprocess.run(command, check=True, stdout=subprocess.PIPE, text=True).stdout
-assert printed == "largest shift in a region's mean: 0.000 levels (16x16 regions)\n", printed
 
-with open("out.ppm", "rb") as file:
-    assert file.read(len(HEADER)) == HEADER
-    after = file.read()
-assert len(after) == len(before)
+def write(name, levels):
+    with open(name, "wb") as file:
+        file.write(HEADER + levels)
+
+
+# Returns what's printed, and the saved levels.
+def run(*options):
+    command = [os.environ["PROGRAM"], "in.ppm", "-o", "out.ppm", *options]
+    printed = subprocess.run(command, check=True, stdout=subprocess.PIPE, text=True).stdout
+    with open("out.ppm", "rb") as file:
+        assert file.read(len(HEADER)) == HEADER
+        return printed, file.read()
 
 
 def mask_of_maximums(levels):
     return int.from_bytes(levels.translate(bytes(255) + b"\1"), "big")
 
 
-assert mask_of_maximums(after) & ~mask_of_maximums(before) == 0, "a highlight was clipped"
+def check_rules(after):
+    assert len(after) == len(before)
+    assert mask_of_maximums(after) & ~mask_of_maximums(before) == 0, "a highlight was clipped"
 
-for top in range(0, HEIGHT, SIDE):
-    starts = [y * STRIDE for y in range(top, min(top + SIDE, HEIGHT))]
-    assert all(before[at : at + STRIDE] != after[at : at + STRIDE] for at in starts), "no grain"
-    for left in range(0, STRIDE, 3 * SIDE):
-        right = min(left + 3 * SIDE, STRIDE)
-        old, new = (b"".join(p[at + left : at + right] for at in starts) for p in (before, after))
-        for channel in range(3):
-            assert sum(old[channel::3]) == sum(new[channel::3]), (left // 3, top, channel)
+    for top in range(0, HEIGHT, SIDE):
+        starts = [y * STRIDE for y in range(top, min(top + SIDE, HEIGHT))]
+        assert all(before[at : at + STRIDE] != after[at : at + STRIDE] for at in starts), "no grain"
+        for left in range(0, STRIDE, 3 * SIDE):
+            right = min(left + 3 * SIDE, STRIDE)
+            old = b"".join(before[at + left : at + right] for at in starts)
+            new = b"".join(after[at + left : at + right] for at in starts)
+            for channel in range(3):
+                assert sum(old[channel::3]) == sum(new[channel::3]), (left // 3, top, channel)
+
+
+write("in.ppm", before)
+printed, after = run("--strength", "30")
+assert printed == SHIFT, printed
+check_rules(after)
+
+# The mask is black up to a slanting edge, and fades to white from there. The scan is a checkerboard
+# of 118 and 138.
+edges = [3 * (1000 + y) for y in range(HEIGHT)]
+fade = bytes(level for level in range(256) for _ in range(3))
+write("mask.ppm", b"".join((bytes(edge) + fade).ljust(STRIDE, b"\xff") for edge in edges))
+write("scan.ppm", (bytes([118] * 3 + [138] * 3) * (WIDTH * HEIGHT))[: len(before)])
+
+SETTINGS = "--size 1.0 --strength 3.92 --curve 100,100,100"
+printed, after = run("--mask", "mask.ppm", "--match", "scan.ppm")
+assert printed == f"matched: {SETTINGS}\n{SHIFT}", printed
+check_rules(after)
+for y, edge in enumerate(edges):
+    black = slice(y * STRIDE, y * STRIDE + edge)
+    assert after[black] == before[black], f"row {y} changed where the mask is black"
+
+assert run("--mask", "mask.ppm", *SETTINGS.split()) == (SHIFT, after)
