@@ -6,14 +6,17 @@ follows the luminance around each pixel. No region gets lighter or darker, and n
     stet build -o tmp/film-grain
     tmp/film-grain scan.ppm -o grainy.ppm
     tmp/film-grain scan.ppm -o coarse.ppm --size 4 --strength 7 --curve 100,70,20
+    tmp/film-grain repaired.ppm -o done.ppm --mask tear.ppm --match scan.ppm
 
 | Option | Default | What it sets |
 |-|-|-|
-| `-o`, `--out` | required | The file to save, which can't be the input. |
+| `-o`, `--out` | required | The file to save, which can't be the photo, the mask or the scan. |
 | `--size` | 2 | The rough width of a clump, in pixels, 1 or more. |
 | `--strength` | 4 | The grain's standard deviation, from 0 to 100 percent of full brightness. 2 is subtle and 10 is heavy. The deviation itself never goes above 20. |
 | `--curve` | 60,100,40 | The percentage of that strength in the shadows, the midtones and the highlights. |
 | `--seed` | 0 | The pattern. The same seed and options always give the same file. |
+| `--mask` | none | A PPM that says where grain goes. |
+| `--match` | none | A scan, as a PPM, from which to measure the size, the strength and the curve. |
 
 It reads plain (P3) and raw (P6) files, and saves the same form with the same maximum value. Then it
 measures the new photo against the old one, and prints the largest shift:
@@ -23,9 +26,55 @@ measures the new photo against the old one, and prints the largest shift:
 The correction is exact, so that's always 0. With `-o /dev/stdout`, as in a pipeline, this line goes
 to standard error. It's left out if that leads to the new photo too.
 
-It exits with 1 if the photo isn't a valid PPM, and with 2 for a wrong option or a file that can't be
-read or saved. If the photo is saved but the shift can't be written to standard output, it exits with
-101, or 141 for a closed pipe. A 24-megapixel photo takes about 3 seconds on four cores, and 450 MB.
+It exits with 1 if a file isn't a valid PPM, the mask is of another size or the scan has no grain, and
+with 2 for a wrong option or a file that can't be read or saved. If the photo is saved but the shift
+can't be written to standard output, it exits with 101, or 141 for a closed pipe. A 24-megapixel photo
+takes about 3 seconds on four cores, and 450 MB, or about 600 MB with a mask.
+
+## Blending a repair
+`--mask` and `--match` work alone or together, and either file may be the photo itself.
+
+**The mask** has the photo's width and height, in either form and with any maximum value. Its
+brightness, as a share of that maximum, multiplies the grain's deviation. So white gets all of the
+grain, black none, and a feathered edge fades. A region keeps its mean using its covered pixels alone.
+Where those are only a few, the grain is weaker, and a region with just one stays unchanged.
+
+**The scan** can be of any size. What's measured is printed just before the shift, and typing that in
+place of `--match` gives the very same file:
+
+    matched: --size 2.4 --strength 3.10 --curve 55,100,38
+
+A `--size`, `--strength` or `--curve` that you give replaces that one measurement, and is left out of
+the line. Giving all three is refused. This is how they're measured:
+
+1. The scan is cut into 32x32 squares from the top left. Partial squares are left out, and so is any
+   with a channel at 0 or the maximum.
+2. The best-fitting tilted plane is subtracted from each square's brightness. The square's deviation
+   is the root mean square of what's left, as a percentage of the maximum value.
+3. The shadows are the squares with a mean below 1/3 of the maximum, the highlights those above 2/3,
+   and the midtones the rest. Each range takes the median of its deviations, or if it has no squares,
+   the mean of the other ranges. The **strength** is the largest, and the **curve** is each as a
+   percentage of it.
+4. A square's reach is the distance at which the correlation between its pixels, after step 2, first
+   falls to 1/2. It's taken across and down together, and interpolated between whole pixels. The
+   **size** is 3.5 times the median reach, less 0.6, and at least 1. Squares with no deviation at all
+   don't count toward it.
+5. The size is rounded to one decimal, the strength to two and the curve to whole numbers. If no square
+   is left, or the strength is 0.00, the scan has no grain.
+
+### Where matching goes wrong
+It helps to match a crop of plain areas, such as sky or a wall, in the tones around the repair.
+- **Detail counts as grain.** If most of a range's squares hold texture, edges or a printer's dots, its
+  grain comes out too strong, and the size is that of the detail.
+- **Smooth areas count as having none.** If most of a range's squares were painted over or denoised,
+  its grain comes out too weak. The mask doesn't keep the repair out of the measurement.
+- **Clipped areas don't count.** Deep shadows or bright highlights may be left with no squares, and
+  then get the mean of the other ranges.
+- **Coarse grain measures too small and too weak,** since a square holds only a few clumps. A size of
+  16 measures as about 13, and 32 as about 19.
+- **A scanner's own noise,** or sharpening, makes the size too small.
+- **A range gives one number for all its tones,** so the curve comes out flatter than it is. Only
+  brightness is measured, so colored or streaky grain is matched by grain that's gray and round.
 
 ## What's proved
 These hold for every file and every choice of options.
@@ -43,19 +92,22 @@ These hold for every file and every choice of options.
 - Each region has exactly the same total of red, of green and of blue as in the file that was read,
   and so the same mean brightness. Every pixel is in exactly one region, and no region is more than
   256 pixels across or down.
+- Wherever the picture in the mask's file is black, the pixel is exactly as it was.
 
 **The command**
 - It changes files only by one save, to `--out`, and only after the system has said that this isn't
-  the input file.
-- It prints the shift only after that save, and passes those two photos to the code that measures it.
-- The shift goes to a stream that the system has said isn't `--out`, if there is one.
+  the photo, the mask or the scan.
+- It prints the shift and any matched settings only after that save. The code that writes those lines
+  is given the two photos, and the settings that made the grain.
+- They go to a stream that the system has said isn't `--out`, if there is one.
 
 ## Where the proofs stop
 - "Valid" means what src/ppm_format.stet says, which follows NOTES.md where the format is unclear.
   The tests compare it with files written by hand, but not with another program's reader.
 - A photo with no grain at all would keep every rule above, so the grain's look is only tested.
-- Adding grain isn't proved to finish without a crash. Its indexes and arithmetic are checked at run
-  time where the compiler couldn't prove them safe, and a failed check stops it before it saves.
+- Measuring a scan and adding grain aren't proved to finish without a crash. Their indexes and
+  arithmetic are checked at run time where the compiler couldn't prove them safe, and a failed check
+  stops the program before it saves.
 - The proofs rely on Stet's library to read and save the bytes that it's given. They don't cover
   running out of memory, or another program changing the files during a run.
 
@@ -67,7 +119,13 @@ These hold for every file and every choice of options.
 - That no channel moves by more than 3.25 times the strength that the curve gives its pixel, to the
   nearest level.
 - That the grain doesn't repeat between regions, and that it has no step at their edges.
+- That a mask's coverage multiplies the deviation, and that an all-white mask is the same as none.
+- The matched strength and curve, against a plain model.
+- That the matched size is within half a pixel or 15%, whichever is more, for this program's grain at
+  sizes 1 to 8 and the default strength, on a 256x256 mid-gray.
+- That typing the printed settings gives the same file, and that a given option replaces just its own.
 - The arithmetic of the printed shift, against a plain model.
 - The messages and exit codes, and that a plain file's lines have at most 70 characters.
 - That nothing but the photo reaches `--out`, however the standard streams are connected.
-- That a link to the input counts as the input, and that a failed run leaves no half-written file.
+- That a link to the photo, the mask or the scan counts as that file, and that a failed run leaves no
+  half-written file.
