@@ -1,4 +1,3 @@
-import arrays
 import random
 import ./grain { Film }
 import ./image { MaxValue }
@@ -176,10 +175,13 @@ fn patchwork(width: Int, height: Int, max_value: MaxValue, seed: u64) -> Image {
   samples.painted(width, height, max_value, (x, y) => {
     [tone, across, down, noise] = looks[y / 32 * 4 + x / 32]
     shade = tone + (across * F64(x % 32) + down * F64(y % 32)) / 200.0
-    arrays.map([0; 3], _ => {
+    var pixel: Pixel = [0; 3]
+    for edit level in pixel {
       share = shade + noise * (rng.float() - 0.5) / 5.0
-      u16((share * F64(max_value + 1)).to_int_clamped(0, max_value))
-    })
+      level = u16((share * F64(max_value + 1)).to_int_clamped(0, max_value))
+    }
+
+    pixel
   })
 }
 
