@@ -1,18 +1,25 @@
 # Notes
 
 ## Open questions
-- **Is a scan with no grain refused even if `--strength` is given?** It is. A given option replaces
-  just its own measurement, and such a scan has no size or curve to measure either.
+- **May `--max-value` round a highlight up to the new maximum?** It doesn't. Rounding to the nearest
+  level would save 65407 to 65534 of 65535 as 255 of 255, but SPEC.md and rule 3 say that a channel
+  that wasn't at the maximum never ends up there. So just those channels are saved one level lower, as
+  254, even where the mask is black. With `--max-value 1`, only a channel at the maximum becomes 1.
 
 ## Rules that must always hold
 1. Every valid PPM photo is read, with any maximum value from 1 to 65535, and nothing else is. A file
    with too few or too many pixels for its width and height is refused.
-2. Every channel of the new photo is between 0 and the maximum value.
-3. Grain never clips a highlight: a channel that was below the maximum stays below it.
-4. No region's mean brightness changes by more than one level, and the printed shift is the true one.
+2. Every channel of the new photo is between 0 and its maximum value.
+3. No highlight is clipped, by grain or by `--max-value`: a channel that was below my photo's maximum
+   is below the new file's.
+4. No region's mean brightness changes by more than one level of the new file, and the printed shift is
+   the true one.
 5. My photo, mask and scan are never overwritten, and a run that fails leaves no half-written file.
-6. Wherever the mask is black, my pixel is saved exactly as it was.
+6. Wherever the mask is black, my pixel gets no grain. It's saved exactly as it was, or with
+   `--max-value`, only converted.
 7. Typing the printed settings in place of `--match` gives the very same file.
+8. `--max-value` with my photo's own maximum value gives the same file and the same printed lines as
+   leaving it out.
 
 ## Other rules
 - Brightness is BT.709 luminance of the stored levels, with no gamma conversion. A pixel's local
@@ -27,12 +34,13 @@
   white get none, and even mid-gray gets no more than a strength of 20 gives. A higher strength
   is accepted with no warning.
 - Changes are rounded to whole levels, so a photo with very few levels may get no grain. One with a
-  maximum value of 1 or 2 is saved unchanged, and the run succeeds as usual.
+  maximum value of 1 or 2 gets none, even with a higher `--max-value`, and the run succeeds as usual.
 - Any size is accepted. Grain larger than 32 pixels is partly canceled, since regions stop growing
   there, and at a few hundred the correction shows as creases along their grid.
 - A mask's coverage multiplies the deviation that's left after the curve and the fading. Local
   luminance still counts every pixel, covered or not.
 - The mask has no say in what `--match` measures, even if the scan is the photo itself.
+- A scan with no grain is refused even if `--strength` is given.
 - A matched setting that's exactly halfway between two rounded values goes up.
 - Whitespace is a space, tab, line feed, vertical tab, form feed or carriage return. A plain file may
   have comments among its pixels, lines of any length, and no line end after its last pixel. So one
