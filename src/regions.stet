@@ -92,15 +92,17 @@ pub fn Region.mean_brightness(self, photo: Image) -> F64 {
   total.luminance() / F64(@width * @height)
 }
 
-// The largest change in any region's mean brightness, in levels.
+// The largest change in any region's mean brightness, in the levels of `after`.
 pub fn largest_shift(before: Image, after: Image, side: Side) -> F64 {
   require before.width == after.width, before.height == after.height
 
+  scale = F64(after.max_value) / F64(before.max_value)
   var largest = 0.0
   for row in 0..rows(before, side) {
     for column in 0..columns(before, side) {
       region = at(before, side, column, row)
-      largest = max(largest, (region.mean_brightness(after) - region.mean_brightness(before)).abs())
+      shift = region.mean_brightness(after) - region.mean_brightness(before) * scale
+      largest = max(largest, shift.abs())
     }
   }
 

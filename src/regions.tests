@@ -29,12 +29,13 @@ fn plain_brightness(pixel: image.Pixel) -> Int {
   2126 * Int(pixel[0]) + 7152 * Int(pixel[1]) + 722 * Int(pixel[2])
 }
 
-// In levels, and without the code's regions or its luminance.
+// In the levels of `after`, and without the code's regions or its luminance.
 fn plain_largest_shift(before: Image, after: Image, side: Int) -> F64 {
   var shifts = Map<(Int, Int), List<Int>>()
   for y, row in after.rows {
     for x, pixel in row {
-      shift = plain_brightness(pixel) - plain_brightness(before.rows[y][x])
+      shift = plain_brightness(pixel) * before.max_value
+        - plain_brightness(before.rows[y][x]) * after.max_value
       shifts.get_or_insert((x / side, y / side), []).push(shift)
     }
   }
@@ -44,7 +45,7 @@ fn plain_largest_shift(before: Image, after: Image, side: Int) -> F64 {
     largest = max(largest, F64(shift.sum().abs()) / F64(shift.size))
   }
 
-  largest / 10000.0
+  largest / 10000.0 / F64(before.max_value)
 }
 
 test "the largest shift matches a plain model" (
@@ -52,10 +53,11 @@ test "the largest shift matches a plain model" (
   height: SmallLength,
   side: SmallLength,
   max_value: image.MaxValue,
+  other_max_value: image.MaxValue,
   seed: u64,
 ) {
   before = samples.speckled(width, height, max_value, seed)
-  after = samples.speckled(width, height, max_value, seed +% 1)
+  after = samples.speckled(width, height, each(max_value, other_max_value), seed +% 1)
   wanted = plain_largest_shift(before, after, side)
   expect (largest_shift(before, after, side) - wanted).abs() < 1e-6
 }
@@ -69,6 +71,12 @@ test "a shift is averaged over its own region, even one that's cut short" {
 test "changes cancel within a region, but not between regions" {
   expect shift_from_gray((x, _) => [u16([90, 110, 100, 100, 100][x]); 3]) == "0.0000"
   expect shift_from_gray((x, _) => [u16([100, 90, 110, 100, 100][x]); 3]) == "5.0000"
+}
+
+test "a shift is in the new photo's levels, and the old mean isn't rounded" {
+  before = samples.painted(2, 2, 1000, (_, _) => [503; 3])
+  expect largest_shift(before, samples.painted(2, 2, 100, (_, _) => [50; 3]), 2).to_fixed(4)
+    == "0.3000"
 }
 
 test "each channel counts by its share of luminance" {
