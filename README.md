@@ -7,6 +7,7 @@ follows the luminance around each pixel. No region gets lighter or darker, and n
     tmp/film-grain scan.ppm -o grainy.ppm
     tmp/film-grain scan.ppm -o coarse.ppm --size 4 --strength 7 --curve 100,70,20
     tmp/film-grain repaired.ppm -o done.ppm --mask tear.ppm --match scan.ppm
+    tmp/film-grain scan.ppm -o lab.ppm --max-value 255
 
 | Option | Default | What it sets |
 |-|-|-|
@@ -17,19 +18,32 @@ follows the luminance around each pixel. No region gets lighter or darker, and n
 | `--seed` | 0 | The pattern. The same seed and options always give the same file. |
 | `--mask` | none | A PPM that says where grain goes. |
 | `--match` | none | A scan, as a PPM, from which to measure the size, the strength and the curve. |
+| `--max-value` | the photo's | The new file's maximum value, a whole number from 1 to 65535. 255 is 8 bits. |
 
-It reads plain (P3) and raw (P6) files, and saves the same form with the same maximum value. Then it
-measures the new photo against the old one, and prints the largest shift:
+It reads plain (P3) and raw (P6) files, and saves the same form. Then it measures the new photo
+against the old one, and prints the largest shift:
 
     largest shift in a region's mean: 0.000 levels (16x16 regions)
 
-The correction is exact, so that's always 0. With `-o /dev/stdout`, as in a pipeline, this line goes
-to standard error. It's left out if that leads to the new photo too.
+The correction is exact, so that's 0 unless the maximum value changes. With `-o /dev/stdout`, as in a
+pipeline, this line goes to standard error. It's left out if that leads to the new photo too.
 
 It exits with 1 if a file isn't a valid PPM, the mask is of another size or the scan has no grain, and
 with 2 for a wrong option or a file that can't be read or saved. If the photo is saved but the shift
 can't be written to standard output, it exits with 101, or 141 for a closed pipe. A 24-megapixel photo
 takes about 3 seconds on four cores, and 450 MB, or about 600 MB with a mask.
+
+## Saving with another maximum value
+`--max-value N` may be above or below the photo's own, and works with every other option. Grain is
+added first, in the photo's own levels. Then each channel is multiplied by N, divided by the photo's
+maximum value, and rounded to the nearest level, with a half going up. A raw channel takes one byte if
+N is 255 or less, and otherwise two.
+
+There's one exception, so that no highlight clips: a channel that was below the photo's maximum is
+saved as N - 1 if it would round to N. From 16 bits to 8, only 65535 becomes 255.
+
+The shift counts in the new file's levels, against the photo's mean scaled to them without rounding.
+It's at most 0.5, or up to 1 in a region with such highlights.
 
 ## Blending a repair
 `--mask` and `--match` work alone or together, and either file may be the photo itself.

@@ -1,8 +1,9 @@
 import cli
 import io
 import ./curve { Curve, Percent }
+import ./depth
 import ./grain { Film, GrainSize }
-import ./image { Image }
+import ./image { Image, MaxValue }
 import ./mask { Mask }
 import ./ppm
 import ./ppm_format as format
@@ -18,9 +19,10 @@ data Options {
   strength: Percent?,  // the grain's standard deviation, out of full brightness (4 by default)
   // the percentage of that strength in shadows, midtones and highlights (60,100,40 by default)
   curve: Curve?,
-  seed: u64 = 0,    // another number gives another pattern
+  seed: u64 = 0,  // another number gives another pattern
   mask: cli.File?,  // a PPM of the photo's size: white where grain goes, and black where it doesn't
   scan: cli.File?,  // a PPM whose grain gives the size, strength and curve, unless they're given
+  max_value: MaxValue?,  // the new file's maximum value, which is the photo's by default
 }
   where scan is none or size is none or strength is none or curve is none,
     "--match has nothing to measure if --size, --strength and --curve are all given"
@@ -32,7 +34,8 @@ Options is cli.Cli {
   strength as "--strength PERCENT",
   curve as "--curve S,M,H",
   mask as "--mask FILE",
-  scan as "--match FILE"
+  scan as "--match FILE",
+  max_value as "--max-value N"
 }
 
 table WouldOverwrite | what: LogLine {
@@ -193,9 +196,10 @@ fn run(options: Options) {
   mask = read_mask(options, original.image)
   film = chosen_film(options, measure_scan(options, original.image))
   grainy = grain.add(original.image, film, mask)
-  io.save(output, ppm.encode(original.form, grainy))
+  converted = depth.convert(grainy, options.max_value else original.image.max_value)
+  io.save(output, ppm.encode(original.form, converted))
 
-  lines = summary(options, film, original.image, grainy)
+  lines = summary(options, film, original.image, converted)
   if not is_stdout { Console.print(lines) } else if not is_stderr { io.print_error(lines) }
 }
 

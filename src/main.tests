@@ -59,7 +59,6 @@ test "the defaults are those in README.md" with scenarios {
   })
 }
 
-// No run has a shift, so this is the only test in which the line can show one.
 test "the printed shift is measured from the two photos" {
   before = samples.painted(4, 2, 255, (_, _) => [100; 3])
   after = samples.painted(4, 2, 255, (x, y) => if (x, y) == (3, 1) { [95; 3] } else { [100; 3] })
@@ -76,6 +75,11 @@ test "an option that's out of range is refused by name" with scenarios {
     ("--strength", "NaN"),
     ("--curve", "1,2"),
     ("--seed", "-1"),
+    ("--max-value", "0"),
+    ("--max-value", "65536"),
+    ("--max-value", "-1"),
+    ("--max-value", "255.5"),
+    ("--max-value", "many"),
   )
   with_tool(() => {
     outcome = run_command("in.ppm -o out.ppm {option} {value}")
@@ -300,5 +304,87 @@ test "a run that's refused prints no settings, though the scan has grain" with s
       == refusal(1, "mask.ppm: the mask is 3x2, but the photo is 18x18")
     expect run_command("in.ppm -o no/out.ppm --match scan.ppm")
       == refusal(2, "\"no/out.ppm\": no such file or folder")
+  })
+}
+
+// ## --max-value
+
+test "each channel is converted to the nearest level, and the file keeps its form" with scenarios {
+  (photo, max_value, wanted) = each(
+    (
+      "P3\n3 2\n65535\n0 128 129 32767 32768 32896 1000 20000 50000\n"
+        + "65535 65535 65535 60000 55000 48000 257 514 771\n",
+      255,
+      "P3\n3 2\n255\n0 0 1 127 128 128 4 78 195\n255 255 255 233 214 187 1 2 3\n",
+    ),
+    ("P3\n2 1\n100\n5 15 25 14 44 100\n", 10, "P3\n2 1\n10\n1 2 3 1 4 10\n"),
+    ("P6\n2 1\n65535\nAABBCCa~b z~", 255, "P6\n2 1\n255\nABCabz"),
+    ("P6\n1 1\n255\nABC", 256, "P6\n1 1\n256\n\0A\0B\0C"),
+    ("P6\n1 1\n255\nABC", 65535, "P6\n1 1\n65535\nAABBCC"),
+  )
+  with_tool(() => {
+    write_file("photo.ppm", photo)
+    expect run_command("photo.ppm -o lab.ppm --max-value {max_value} --strength 0").exit_code == 0
+    expect read_file("lab.ppm") == wanted
+  })
+}
+
+test "grain is added first, in the photo's own levels" with scenarios {
+  max_value: MaxValue = each(1, 255, 65535)
+  with_tool(() => {
+    write_file("raw.ppm", ppm.encode(:raw, samples.speckled(30, 26, 1000, 1)))
+    expect run_command("raw.ppm -o own.ppm") == success(16)
+    expect run_command("raw.ppm -o lab.ppm --max-value {max_value}").exit_code == 0
+    expect saved_photo("lab.ppm") == depth.convert(saved_photo("own.ppm"), max_value)
+  })
+}
+
+test "where the mask is black, a pixel is only converted" with scenarios {
+  with_tool(() => {
+    write_file("photo.ppm", "P3\n3 1\n255\n120 110 100 1 128 200 0 64 255\n")
+    write_file("mask.ppm", "P3\n3 1\n1\n0 0 0 0 0 0 0 0 0\n")
+    outcome = run_command("photo.ppm -o lab.ppm --max-value 1023 --mask mask.ppm --strength 15")
+    expect outcome.exit_code == 0
+    expect read_file("lab.ppm") == "P3\n3 1\n1023\n481 441 401 4 514 802 0 257 1023\n"
+  })
+}
+
+test "the shift is in the new file's levels" with scenarios {
+  with_tool(() => {
+    pixels = "501 501 501\n".repeat(16) + "304 403 502\n304 404 508\n"
+    write_file("photo.ppm", "P3\n18 1\n1000\n{pixels}")
+    expect run_command("photo.ppm -o lab.ppm --max-value 100 --strength 0") == CommandResult {
+      stdout: "largest shift in a region's mean: 0.335 levels (16x16 regions)\n",
+    }
+  })
+}
+
+test "a highlight stays below the new maximum, and the shift counts what that costs"
+    with scenarios {
+  with_tool(() => {
+    write_file("photo.ppm", "P3\n1 1\n65535\n65534 65534 65534\n")
+    expect run_command("photo.ppm -o lab.ppm --max-value 255") == CommandResult {
+      stdout: "largest shift in a region's mean: 0.996 levels (16x16 regions)\n",
+    }
+
+    expect read_file("lab.ppm") == "P3\n1 1\n255\n254 254 254\n"
+  })
+}
+
+test "the photo's own maximum value changes nothing" with scenarios {
+  with_tool(() => {
+    write_file("photo.ppm", ppm.encode(:plain, samples.speckled(30, 26, 1000, 1)))
+    expect run_command("photo.ppm -o own.ppm --max-value 1000 --size 3") == success(24)
+    expect run_command("photo.ppm -o out.ppm --size 3") == success(24)
+    expect read_file("own.ppm") == read_file("out.ppm")
+  })
+}
+
+test "a scan is matched in its own levels, even if it's the photo" with scenarios {
+  name = each("photo.ppm", "scan.ppm")
+  with_scan(() => {
+    [settings, _] = run_command("{name} -o lab.ppm --match scan.ppm --max-value 3").stdout.lines()
+      else panic("two lines are printed")
+    expect settings == "matched: --size 1.0 --strength 4.00 --curve 40,100,20"
   })
 }
