@@ -99,29 +99,32 @@ These hold for every file and every choice of options.
 - The photo that's read has the file's width, height, maximum value and pixels.
 
 **The saved file**
-- It's a valid PPM, with the same form, width, height and maximum value as the file that was read.
-  It holds exactly the pixels of the photo with grain, and this program reads them back the same.
-- Every channel is from 0 to the maximum value, and one that wasn't at the maximum doesn't end up
-  there.
-- Each region has exactly the same total of red, of green and of blue as in the file that was read,
-  and so the same mean brightness. Every pixel is in exactly one region, and no region is more than
-  256 pixels across or down.
-- Wherever the picture in the mask's file is black, the pixel is exactly as it was.
+- It's a valid PPM, with the same form, width and height as the file that was read. Its maximum value
+  is `--max-value`, or else that file's.
+- It holds exactly the pixels of the photo with grain, converted as described above, and this program
+  reads them back the same. At the photo's own maximum value, converting changes nothing.
+- Every channel is from 0 to the new maximum value, and one that wasn't at the photo's maximum doesn't
+  end up at the new one.
+- Each region's mean red, green and blue, and so its mean brightness, move by less than one level of
+  the new file. At the photo's own maximum value, they don't move at all. Every pixel is in exactly one
+  region, and no region is more than 256 pixels across or down.
+- Wherever the picture in the mask's file is black, the pixel is only converted. At the photo's own
+  maximum value, it's exactly as it was.
 
 **The command**
 - It changes files only by one save, to `--out`, and only after the system has said that this isn't
   the photo, the mask or the scan.
 - It prints the shift and any matched settings only after that save. The code that writes those lines
-  is given the two photos, and the settings that made the grain.
+  is given the photo that was read, the one that was saved, and the settings that made the grain.
 - They go to a stream that the system has said isn't `--out`, if there is one.
 
 ## Where the proofs stop
 - "Valid" means what src/ppm_format.stet says, which follows NOTES.md where the format is unclear.
   The tests compare it with files written by hand, but not with another program's reader.
 - A photo with no grain at all would keep every rule above, so the grain's look is only tested.
-- Measuring a scan and adding grain aren't proved to finish without a crash. Their indexes and
-  arithmetic are checked at run time where the compiler couldn't prove them safe, and a failed check
-  stops the program before it saves.
+- Measuring a scan, adding grain and converting aren't proved to finish without a crash. Their indexes
+  and arithmetic are checked at run time where the compiler couldn't prove them safe, and a failed
+  check stops the program before it saves.
 - The proofs rely on Stet's library to read and save the bytes that it's given. They don't cover
   running out of memory, or another program changing the files during a run.
 
@@ -130,14 +133,15 @@ These hold for every file and every choice of options.
 - That the grain has the chosen strength, and that its clumps are round and of the chosen size.
 - That each pixel's grain follows the curve at the luminance of the 5x5 pixels around it, and fades
   near 0 and the maximum.
-- That no channel moves by more than 3.25 times the strength that the curve gives its pixel, to the
-  nearest level.
+- That grain moves no channel by more than 3.25 times the strength that the curve gives its pixel, to
+  the nearest level.
 - That the grain doesn't repeat between regions, and that it has no step at their edges.
 - That a mask's coverage multiplies the deviation, and that an all-white mask is the same as none.
 - The matched strength and curve, against a plain model.
 - That the matched size is within half a pixel or 15%, whichever is more, for this program's grain at
   sizes 1 to 8 and the default strength, on a 256x256 mid-gray.
 - That typing the printed settings gives the same file, and that a given option replaces just its own.
+- That `--max-value` changes neither the grain nor the matched settings.
 - The arithmetic of the printed shift, against a plain model.
 - The messages and exit codes, and that a plain file's lines have at most 70 characters.
 - That nothing but the photo reaches `--out`, however the standard streams are connected.

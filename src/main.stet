@@ -61,8 +61,9 @@ spec fn keeps_rules(read: [u8], saved: [u8], before: Image, after: Image, side: 
     and format.contents(saved).is_valid()
     and format.contents(saved).is_photo(after)
     and format.contents(saved).magic == format.contents(read).magic
-    and retouch.is_unclipped(before, after)
-    and retouch.keeps_totals(before, after, side)
+    and depth.is_unclipped(before, after)
+    and depth.keeps_means(before, after, side)
+    and if after.max_value == before.max_value { retouch.keeps_totals(before, after, side) }
 }
 
 // The mask is the picture in the file that --mask names, which may be the photo.
@@ -133,34 +134,45 @@ fn run(options: Options) {
     if options.scan is some(file) { io.is_same_file(file.path(), path) returned false }
   }
 
-  // What's saved is the input's photo with grain, and it keeps the rules.
+  // What's saved is the input's photo with grain, at the maximum value that's asked for, and it
+  // keeps the rules. At the photo's own maximum value, converting changes nothing.
   claim before io.save(_, saved, _) {
     any io.read(path, _) returned read {
-      path == options.input.path() and any grain.add(before, film) returned after {
-        keeps_rules(read, saved, before, after, film.region_side())
+      path == options.input.path() and any grain.add(before, film) returned grainy {
+        any depth.convert(_, _) returned after {
+          after.max_value == (options.max_value else before.max_value)
+            and depth.is_converted(grainy, after)
+            and (after.max_value != before.max_value or after == grainy)
+            and keeps_rules(read, saved, before, after, film.region_side())
+        }
       }
     }
   }
 
-  // It's unchanged wherever the picture in the mask's file is black.
+  // It gets no grain wherever the picture in the mask's file is black, and is only converted.
   claim before io.save(_, _, _) {
-    any grain.add(before, _, mask) returned after {
-      is_mask_asked_for(mask, options, before) and retouch.keeps_uncovered(before, after, mask)
+    any grain.add(before, _, mask) returned _ {
+      any depth.convert(_, _) returned after {
+        is_mask_asked_for(mask, options, before)
+          and depth.only_converts_uncovered(before, after, mask)
+      }
     }
   }
 
-  // The summary is of those two photos and their film, and is printed only after the save.
+  // The summary is of the photos that were read and saved, and their film, and is printed only
+  // after the save.
   claim grain.add.calls.size <= 1
+  claim depth.convert.calls.size <= 1
   claim never uses Stdout except [Console.print]
   claim before Console.print(lines) {
-    io.save returned _ and any grain.add(before, film) returned after {
-      lines == summary(options, film, before, after)
+    io.save returned _ and any grain.add(before, film) returned _ {
+      any depth.convert(_, _) returned after { lines == summary(options, film, before, after) }
     }
   }
 
   claim before io.print_error(lines) {
-    io.save returned _ and any grain.add(before, film) returned after {
-      lines == summary(options, film, before, after)
+    io.save returned _ and any grain.add(before, film) returned _ {
+      any depth.convert(_, _) returned after { lines == summary(options, film, before, after) }
     }
   }
 
@@ -196,7 +208,9 @@ fn run(options: Options) {
   mask = read_mask(options, original.image)
   film = chosen_film(options, measure_scan(options, original.image))
   grainy = grain.add(original.image, film, mask)
+  spec unconverted = grainy
   converted = depth.convert(grainy, options.max_value else original.image.max_value)
+  proof depth.keeps_rules(original.image, unconverted, converted, film.region_side(), mask)
   io.save(output, ppm.encode(original.form, converted))
 
   lines = summary(options, film, original.image, converted)

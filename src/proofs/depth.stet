@@ -1,0 +1,75 @@
+// Shows that converting a photo with grain keeps the rules, in the new levels.
+part of depth
+
+spec fn is_within_a_level(was: Int, level: Int, from: Int, to: Int) -> Bool {
+  (level * from - was * to).abs() < from
+}
+
+proof fn level_keeps_rules(was: Int, level: Int, from: MaxValue, to: MaxValue) {
+  require 0 <= was <= from, is_converted_level(was, level, from, to)
+  claim is_within_a_level(was, level, from, to)
+  claim if was < from { level < to }
+}
+
+proof fn near_levels_keep_mean(before: [u16], after: [u16], from: MaxValue, to: MaxValue) {
+  require before.size == after.size, before.size >= 1
+  require every at in 0..before.size { is_within_a_level(before[at], after[at], from, to) }
+  claim keeps_mean(before, after, from, to)
+
+  spec last = before.size - 1
+  if last > 0 {
+    near_levels_keep_mean(before[..last], after[..last], from, to)
+  }
+
+  prove is_within_a_level(before[last], after[last], from, to)
+  prove before.sum() == before[..last].sum() + before[last]
+  prove after.sum() == after[..last].sum() + after[last]
+}
+
+proof fn region_keeps_mean(before: Image, after: Image, region: Region, channel: Channel) {
+  require is_converted(before, after), region.is_inside(before)
+  claim keeps_mean(
+    region.levels(before, channel),
+    region.levels(after, channel),
+    before.max_value,
+    after.max_value,
+  )
+
+  spec was = region.levels(before, channel)
+  spec levels = region.levels(after, channel)
+  prove every at in 0..was.size {
+    is_within_a_level(was[at], levels[at], before.max_value, after.max_value)
+  } by {
+    spec x = region.left + at % region.width
+    spec y = region.top + at / region.width
+    prove at / region.width < region.height
+    prove is_converted_pixel(before, after, x, y)
+    level_keeps_rules(was[at], levels[at], before.max_value, after.max_value)
+  }
+
+  near_levels_keep_mean(was, levels, before.max_value, after.max_value)
+}
+
+pub proof fn keeps_rules(before: Image, grainy: Image, after: Image, side: Side, mask: Mask) {
+  require mask.fits(before), retouch.is_unclipped(before, grainy)
+  require retouch.keeps_totals(before, grainy, side), retouch.keeps_uncovered(before, grainy, mask)
+  require is_converted(grainy, after), after.max_value != grainy.max_value or after == grainy
+  claim is_unclipped(before, after)
+  claim keeps_means(before, after, side)
+  claim only_converts_uncovered(before, after, mask)
+
+  prove every row in 0..regions.rows(before, side) {
+    every column in 0..regions.columns(before, side) {
+      every channel in 0..3 {
+        keeps_mean(
+          regions.at(before, side, column, row).levels(before, channel),
+          regions.at(before, side, column, row).levels(after, channel),
+          before.max_value,
+          after.max_value,
+        )
+      }
+    }
+  } by {
+    region_keeps_mean(grainy, after, regions.at(before, side, column, row), channel)
+  }
+}
