@@ -20,10 +20,6 @@ proof fn near_levels_keep_mean(before: [u16], after: [u16], from: MaxValue, to: 
   if last > 0 {
     near_levels_keep_mean(before[..last], after[..last], from, to)
   }
-
-  prove is_within_a_level(before[last], after[last], from, to)
-  prove before.sum() == before[..last].sum() + before[last]
-  prove after.sum() == after[..last].sum() + after[last]
 }
 
 proof fn region_keeps_mean(before: Image, after: Image, region: Region, channel: Channel) {
@@ -40,10 +36,6 @@ proof fn region_keeps_mean(before: Image, after: Image, region: Region, channel:
   prove every at in 0..was.size {
     is_within_a_level(was[at], levels[at], before.max_value, after.max_value)
   } by {
-    spec x = region.left + at % region.width
-    spec y = region.top + at / region.width
-    prove at / region.width < region.height
-    prove is_converted_pixel(before, after, x, y)
     level_keeps_rules(was[at], levels[at], before.max_value, after.max_value)
   }
 
