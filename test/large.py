@@ -20,11 +20,11 @@ def write(name, levels):
 
 
 # Returns what's printed, and the saved levels.
-def run(*options):
+def run(*options, header=HEADER):
     command = [os.environ["PROGRAM"], "in.ppm", "-o", "out.ppm", *options]
     printed = subprocess.run(command, check=True, stdout=subprocess.PIPE, text=True).stdout
     with open("out.ppm", "rb") as file:
-        assert file.read(len(HEADER)) == HEADER
+        assert file.read(len(header)) == header
         return printed, file.read()
 
 
@@ -68,3 +68,11 @@ for y, edge in enumerate(edges):
     assert after[black] == before[black], f"row {y} changed where the mask is black"
 
 assert run("--mask", "mask.ppm", *SETTINGS.split()) == (SHIFT, after)
+
+# At a maximum value of 100, the same run gives the same settings, and those levels converted. 254
+# would round to 100, so it's held at 99.
+options = ["--mask", "mask.ppm", "--match", "scan.ppm", "--max-value", "100"]
+printed, converted = run(*options, header=b"P6\n%d %d\n100\n" % (WIDTH, HEIGHT))
+assert converted == after.translate(bytes([round(at / 2.55) for at in range(254)] + [99, 100]))
+matched, shift = printed.splitlines()
+assert matched == f"matched: {SETTINGS}" and 0 < float(shift.split()[6]) < 1, printed
