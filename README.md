@@ -94,8 +94,8 @@ It helps to match a crop of plain areas, such as sky or a wall, in the tones aro
 These hold for every file and every choice of options.
 
 **Reading**
-- Every valid PPM file is read, and every other file is refused, including one with too few or too
-  many pixels. Reading always ends, and never crashes.
+- The reader accepts every valid PPM file and refuses every other, including one with too few or too
+  many pixels. It always finishes, and never crashes.
 - The photo that's read has the file's width, height, maximum value and pixels.
 
 **The saved file**
@@ -105,26 +105,33 @@ These hold for every file and every choice of options.
   reads them back the same. At the photo's own maximum value, converting changes nothing.
 - Every channel is from 0 to the new maximum value, and one that wasn't at the photo's maximum doesn't
   end up at the new one.
+- The regions are squares of 16 to 256 pixels a side, on a grid from the top left corner, and cut short
+  at the photo's edges. Every pixel is in exactly one.
 - Each region's mean red, green and blue, and so its mean brightness, move by less than one level of
-  the new file. At the photo's own maximum value, they don't move at all. Every pixel is in exactly one
-  region, and no region is more than 256 pixels across or down.
-- Wherever the picture in the mask's file is black, the pixel is only converted. At the photo's own
+  the new file. At the photo's own maximum value, they don't move at all.
+- Wherever the mask is pure black, the pixel gets no grain and is only converted. At the photo's own
   maximum value, it's exactly as it was.
 
 **The command**
-- It changes files only by one save, to `--out`, and only after the system has said that this isn't
-  the photo, the mask or the scan.
-- It prints the shift and any matched settings only after that save. The code that writes those lines
-  is given the photo that was read, the one that was saved, and the settings that made the grain.
-- They go to a stream that the system has said isn't `--out`, if there is one.
+- It saves at most one file, `--out`, and changes no other. First it checks with the system that this
+  isn't the photo, the mask or the scan.
+- It prints the shift and any matched settings only after that save. They're worked out from the photo
+  that was read, the one that was saved, and the settings that made the grain. That the printed numbers
+  are right is only tested.
+- Those lines go to standard output, or to standard error if standard output is `--out`. If both are
+  `--out`, they're left out.
 
 ## Where the proofs stop
-- "Valid" means what src/ppm_format.stet says, which follows NOTES.md where the format is unclear.
-  The tests compare it with files written by hand, but not with another program's reader.
+- "Valid" means what src/ppm_format.stet says, which follows NOTES.md. A file of several images isn't
+  valid, nor is a raw file with anything after its last pixel. A plain file that was cut inside its last
+  number still is. The tests use files written by hand, and no other program's reader.
+- Only the regions on the grid keep their means. At the defaults, a square of the same size elsewhere
+  can move by about 2 levels of 255.
+- The system can't tell which file a pipe came from, so `cat a.ppm | film-grain /dev/stdin -o a.ppm`
+  does overwrite a.ppm.
 - A photo with no grain at all would keep every rule above, so the grain's look is only tested.
-- Measuring a scan, adding grain and converting aren't proved to finish without a crash. Their indexes
-  and arithmetic are checked at run time where the compiler couldn't prove them safe, and a failed
-  check stops the program before it saves.
+- That valid files and options always lead to a saved photo is only tested. Measuring a scan, adding
+  grain and converting aren't proved free of crashes, but a crash there comes before the save.
 - The proofs rely on Stet's library to read and save the bytes that it's given. They don't cover
   running out of memory, or another program changing the files during a run.
 
@@ -145,5 +152,6 @@ These hold for every file and every choice of options.
 - The arithmetic of the printed shift, against a plain model.
 - The messages and exit codes, and that a plain file's lines have at most 70 characters.
 - That nothing but the photo reaches `--out`, however the standard streams are connected.
-- That a link to the photo, the mask or the scan counts as that file, and that a failed run leaves no
-  half-written file.
+- That a link to the photo, the mask or the scan counts as that file.
+- That a failed run leaves no half-written file. But `-o /dev/stdout` can stop partway, and Ctrl-C
+  during a save leaves a hidden file beside `--out`, until the next save to that name.
