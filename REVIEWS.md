@@ -47,3 +47,52 @@ One small bug, in the last digit of a matched setting. No run broke a rule in SP
   into itself, and pipes that stall for 75 seconds.
 - 24 megapixels, raw (2 to 3 s, 440 to 580 MB), plain (5 s, 720 MB), as one row (7 s) and as one column
   (4 s, 2.5 GB). A 2.3 GB photo took 36 s and 7 GB.
+
+## 2027-01-07, second review, at 695540f
+This looked where the review above didn't. It found one bug, which loses a file but is hard to meet. No
+run broke a rule in SPEC.md. The code hasn't changed, so the rounding bug and the gaps above still stand.
+
+### Bug: an input is deleted if it's the hidden file from an interrupted save to `--out`
+Kill `film-grain big.ppm -o out.ppm` once all its bytes are written. That leaves a whole, valid photo in
+`.out.ppm.b88b573d3106ee02.saving~`. Then use that file as the input, as someone recovering it might.
+The name was the same in another folder, so this shows it without a kill:
+
+    printf 'P3 1 1 255 1 2 3\n' > .out.ppm.b88b573d3106ee02.saving~
+    film-grain .out.ppm.b88b573d3106ee02.saving~ -o out.ppm
+
+- **Right answer:** the input is still there afterward, or the run is refused with 2. Rule 5 says that
+  the photo, the mask and the scan are never overwritten. README.md lists as proved that the command
+  changes no file but `--out`. It says that the hidden file lasts until the next save, but makes no
+  exception to rule 5 for it.
+- **It did:** saved out.ppm, exited with 0, and the input was gone. The same happens when that file is
+  the `--mask` or the `--match`. With any other `--out`, it's kept.
+
+### Gaps for the owner to decide
+- **`-o /dev/fd/3` empties its file first, and isn't saved whole.** With `3>> all.ppm`, what all.ppm held
+  is lost, where `-o /dev/stdout >> all.ppm` appends. A write that fails exits with 2 and leaves part of
+  a photo in place of the old file, despite rule 5. README.md says that only of /dev/stdout.
+- **Grain that's added twice lines up,** since the seed is 0 both times. Where the masks of two repairs
+  overlap, two runs at a strength of 4 give 8.0, against 5.6 with another `--seed`. Nothing says so.
+- **Small repairs get much less coarse grain.** README.md says "weaker" where only a few pixels are
+  covered. At a strength of 4, a 5x5 dust spot gets 3.6 at size 2 and 2.7 at size 8, and a 3x3 spot gets
+  3.3 and 2.0.
+- **A comment straight after a P6's maximum value can't be followed by whitespace.** `P6 1 1 255#c⏎⏎abc`
+  is refused, as NOTES.md says, and so is one whose comment ends in CR LF. As I remember Netpbm's page on
+  PBM, it asks for that extra whitespace. The page isn't on this machine, so I couldn't check.
+- **Some pipes don't work.** `-o >(command)`, `-o /proc/self/fd/1`, a link to /dev/stdout, and /dev/stdin
+  from a socket are each refused with 2. One pipe as both `--mask` and `--match`, but not the photo, is
+  read twice: /dev/stdin is then said not to be a PPM, and a named pipe hangs, waiting for a second writer.
+
+### What was tried, and held
+- 600 random photos, masks and curves, with hard edges and levels next to 0 and the maximum. No channel
+  moved further than a model of the curve, the fading and the mask allows. Gray stayed gray, a white mask
+  was the same as none, and a plain photo with a 16-bit mask gave the same pixels as a raw one with 4 bits.
+- The grain's strength from 0.05 to 20, at 13 tones, and from a region's edge to its middle. Its roundness
+  at sizes 1 to 4, seeds up to 2^64 - 1, matching it back, one core against four, and a sepia print by eye.
+- A photo cut short, rewritten in place or renamed over during a run. Each was refused, or was saved
+  wholly from one version.
+- Reaching the photo through `..`, a trailing slash, a linked folder and an open descriptor. An output's
+  permissions and links, 255-byte and non-UTF-8 names, and repeated or oddly written options.
+- Several runs into one standard output, a socket as standard output, and non-blocking pipes.
+- Pixels that look like a header, 3 million comments, and a number with 50 million leading zeros. At 24
+  megapixels, a scan of identical squares, a strength of 1e-310 and a size of 1e307 each took under 3 s.
