@@ -388,3 +388,21 @@ test "a scan is matched in its own levels, even if it's the photo" with scenario
     expect settings == "matched: --size 1.0 --strength 4.00 --curve 40,100,20"
   })
 }
+
+// ## Unfinished saves
+
+const hidden_name = ".out.ppm.b88b573d3106ee02.saving~"
+
+fn rename_first(name: Str) -> CommandResult {
+  refusal(2, "{name}: it's the hidden file of an unfinished save, so rename that file first")
+}
+
+test "the hidden file of an unfinished save is refused, and kept" with scenarios {
+  inputs = each(hidden_name, "in.ppm --mask {hidden_name}")
+  with_tool(() => {
+    write_file(hidden_name, flat_gray)
+    outcome = run_command("{inputs} -o out.ppm")
+    expect read_file(hidden_name) == flat_gray
+    expect outcome == rename_first(hidden_name) and read_file("out.ppm") is none
+  })
+}
