@@ -1,6 +1,7 @@
 // These tests run the real main on a simulated machine.
 import server/scenarios {
-  CommandResult, check_all_or_nothing, read_file, read_file_bytes, run_command, write_file,
+  CommandResult, check_all_or_nothing, main_host, read_file, read_file_bytes, run_command,
+  write_file,
 }
 import ./samples
 
@@ -404,5 +405,28 @@ test "the hidden file of an unfinished save is refused, and kept" with scenarios
     outcome = run_command("{inputs} -o out.ppm")
     expect read_file(hidden_name) == flat_gray
     expect outcome == rename_first(hidden_name) and read_file("out.ppm") is none
+  })
+}
+
+// The name comes from the library itself, so this also notices if that changes.
+test "whatever a save leaves behind is refused as an input, and kept" with scenarios {
+  inputs = each("", "in.ppm --mask", "in.ppm --match")
+  with_tool(() => {
+    var left_behind = 0
+    for changes in 0..8 {
+      // The disk fails from some point on, so the save can't clean up either.
+      main_host().edit_disk(disk => { disk.failing_changes = [changes, 0, 0, 0, 0] })
+      _ = run_command("in.ppm -o out.ppm")
+      main_host().edit_disk(disk => disk.failing_changes.clear())
+
+      before = main_host().edit_disk(disk => copy disk.files)
+      for name in before.keys().filter(name => name != "in.ppm" and name != "out.ppm") {
+        expect run_command("{inputs} {name} -o out.ppm".trim()) == rename_first(name)
+        expect main_host().edit_disk(disk => disk.files == before)
+        left_behind += 1
+      }
+    }
+
+    expect left_behind > 0
   })
 }
