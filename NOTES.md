@@ -14,7 +14,8 @@
    is below the new file's.
 4. No region's mean brightness changes by more than one level of the new file, and the printed shift is
    the true one.
-5. My photo, mask and scan are never overwritten, and a run that fails leaves no half-written file.
+5. No run deletes or changes a file that I name as the photo, the mask or the scan, and a run that
+   fails leaves no half-written file.
 6. Wherever the mask is black, my pixel gets no grain. It's saved exactly as it was, or with
    `--max-value`, only converted.
 7. Typing the printed settings in place of `--match` gives the very same file.

@@ -33,6 +33,10 @@ with 2 for a wrong option or a file that can't be read or saved. If the photo is
 can't be written to standard output, it exits with 101, or 141 for a closed pipe. A 24-megapixel photo
 takes about 3 seconds on four cores, and 450 MB, or about 600 MB with a mask.
 
+An interrupted save leaves a hidden file beside `--out`, such as `.out.ppm.b88b573d3106ee02.saving~`,
+and the next save to that name removes it. So a photo, mask or scan that is such a file, or a symbolic
+link to one, is refused with 2, whatever `--out` is. Rename it first.
+
 ## Saving with another maximum value
 `--max-value N` may be above or below the photo's own, and works with every other option. Grain is
 added first, in the photo's own levels. Then each channel is multiplied by N, divided by the photo's
@@ -113,8 +117,9 @@ These hold for every file and every choice of options.
   maximum value, it's exactly as it was.
 
 **The command**
-- It saves at most one file, `--out`, and changes no other. First it checks with the system that this
-  isn't the photo, the mask or the scan.
+- It saves at most one file, `--out`. First it checks with the system that this isn't the photo, the
+  mask or the scan. It changes no other file, except that the save removes an earlier one's hidden file.
+- It reads a file only after checking that it isn't such a hidden file. Telling one is only tested.
 - It prints the shift and any matched settings only after that save. They're worked out from the photo
   that was read, the one that was saved, and the settings that made the grain. That the printed numbers
   are right is only tested.
@@ -128,7 +133,8 @@ These hold for every file and every choice of options.
 - Only the regions on the grid keep their means. At the defaults, a square of the same size elsewhere
   can move by about 2 levels of 255.
 - The system can't tell which file a pipe came from, so `cat a.ppm | film-grain /dev/stdin -o a.ppm`
-  does overwrite a.ppm.
+  does overwrite a.ppm, and an unfinished save's hidden file isn't refused if it's piped in. Nor is a
+  hard link to one, which keeps its contents when the hidden name is removed.
 - A photo with no grain at all would keep every rule above, so the grain's look is only tested.
 - That valid files and options always lead to a saved photo is only tested. Measuring a scan, adding
   grain and converting aren't proved free of crashes, but a crash there comes before the save.

@@ -5,6 +5,7 @@ import ./depth
 import ./grain { Film, GrainSize }
 import ./image { Image, MaxValue }
 import ./mask { Mask }
+import ./places
 import ./ppm
 import ./ppm_format as format
 import ./regions { Side }
@@ -44,6 +45,7 @@ table WouldOverwrite | what: LogLine {
   scan               | "the scan"
 }
 
+type UnfinishedSave { file: cli.File }
 type InvalidFile { file: cli.File, problem: ppm.Problem }
 type WrongMaskSize { file: cli.File, mask: (Int, Int), photo: (Int, Int) }
 
@@ -134,6 +136,9 @@ fn run(options: Options) {
     if options.scan is some(file) { io.is_same_file(file.path(), path) returned false }
   }
 
+  // A save removes the hidden file that an earlier one left, so it never reads such a file.
+  claim before io.read(path, _) { places.is_unfinished_save(path) returned false }
+
   // What's saved is the input's photo with grain, at the maximum value that's asked for, and it
   // keeps the rules. At the photo's own maximum value, converting changes nothing.
   claim before io.save(_, saved, _) {
@@ -191,6 +196,15 @@ fn run(options: Options) {
 
   input = options.input.path()
   output = options.out.path()
+  if places.is_unfinished_save(input) { fail UnfinishedSave { file: options.input } }
+  if options.mask is some(file) and places.is_unfinished_save(file.path()) {
+    fail UnfinishedSave { file }
+  }
+
+  if options.scan is some(file) and places.is_unfinished_save(file.path()) {
+    fail UnfinishedSave { file }
+  }
+
   if io.is_same_file(input, output) { fail WouldOverwrite.photo }
   if options.mask is some(file) and io.is_same_file(file.path(), output) {
     fail WouldOverwrite.mask
@@ -253,6 +267,10 @@ fn main() -> u8 {
       )
       scan.NoGrain(_) => io.report(1, "film-grain: the scan has no grain to match")
       WouldOverwrite(input) => io.report(2, "film-grain: --out names {input.what}")
+      UnfinishedSave { file } => io.report(
+        2,
+        "film-grain: {file}: it's the hidden file of an unfinished save, so rename that file first",
+      )
       io.Error(reason) => io.report(2, "film-grain: {reason}")
     }
   }
