@@ -50,6 +50,11 @@ for other_name in other-link other-hard-link; do
 done
 cmp in other
 
+printf 'earlier photos' > all
+expect_exit 2 "$PROGRAM" in -o /dev/fd/3 3>> all
+expect_text err 'open descriptor'
+[ "$(cat all)" = 'earlier photos' ]
+
 # A photo from a pipe can be its own mask.
 cat in | expect_exit 0 "$PROGRAM" /dev/stdin -o piped --mask /dev/stdin
 cmp new piped
