@@ -52,4 +52,5 @@
 - A width or height of 0 is refused, and so is a channel above the maximum value.
 - Comments aren't copied to the new file.
 - An output file that already exists is replaced.
-- `--out` can be /dev/stdout, but not `-` or a named pipe.
+- `--out` can be /dev/stdout or /dev/null, but not `-` or a named pipe. An open descriptor that leads to
+  /dev/null is refused like any other.

@@ -33,6 +33,9 @@ with 2 for a wrong option or a file that can't be read or saved. If the photo is
 can't be written to standard output, it exits with 101, or 141 for a closed pipe. A 24-megapixel photo
 takes about 3 seconds on four cores, and 450 MB, or about 600 MB with a mask.
 
+An open descriptor as `--out`, such as /dev/fd/3 or /dev/stdin, is refused with 2 unless it leads to
+standard output or standard error. To add to a file, use `-o /dev/stdout >> all.ppm`.
+
 An interrupted save leaves a hidden file beside `--out`, such as `.out.ppm.b88b573d3106ee02.saving~`,
 and the next save to that name removes it. So a photo, mask or scan that is such a file, or a symbolic
 link to one, is refused with 2, whatever `--out` is. Rename it first.
@@ -119,7 +122,9 @@ These hold for every file and every choice of options.
 **The command**
 - It saves at most one file, `--out`. First it checks with the system that this isn't the photo, the
   mask or the scan. It changes no other file, except that the save removes an earlier one's hidden file.
-- It reads a file only after checking that it isn't such a hidden file. Telling one is only tested.
+- It reads a file only after checking that it isn't such a hidden file. It saves only after checking
+  that `--out` isn't an open descriptor, or that it leads to standard output or standard error. Telling
+  a hidden file or a descriptor is only tested.
 - It prints the shift and any matched settings only after that save. They're worked out from the photo
   that was read, the one that was saved, and the settings that made the grain. That the printed numbers
   are right is only tested.

@@ -45,6 +45,7 @@ table WouldOverwrite | what: LogLine {
   scan               | "the scan"
 }
 
+type OpenDescriptor {}
 type UnfinishedSave { file: cli.File }
 type InvalidFile { file: cli.File, problem: ppm.Problem }
 type WrongMaskSize { file: cli.File, mask: (Int, Int), photo: (Int, Int) }
@@ -136,6 +137,13 @@ fn run(options: Options) {
     if options.scan is some(file) { io.is_same_file(file.path(), path) returned false }
   }
 
+  // It doesn't save to an open descriptor, unless that leads to one of the two standard streams.
+  claim before io.save(path, _, _) {
+    places.is_open_descriptor(path) returned false
+      or io.is_same_file(path, stdout) returned true
+      or io.is_same_file(path, stderr) returned true
+  }
+
   // A save removes the hidden file that an earlier one left, so it never reads such a file.
   claim before io.read(path, _) { places.is_unfinished_save(path) returned false }
 
@@ -217,6 +225,9 @@ fn run(options: Options) {
   // This has to be asked before the save, which puts a new file in the old one's place.
   is_stdout = io.is_same_file(output, stdout)
   is_stderr = io.is_same_file(output, stderr)
+  if not is_stdout and not is_stderr and places.is_open_descriptor(output) {
+    fail OpenDescriptor {}
+  }
 
   original = read_ppm(options.input, input)
   mask = read_mask(options, original.image)
@@ -267,6 +278,10 @@ fn main() -> u8 {
       )
       scan.NoGrain(_) => io.report(1, "film-grain: the scan has no grain to match")
       WouldOverwrite(input) => io.report(2, "film-grain: --out names {input.what}")
+      OpenDescriptor(_) => io.report(
+        2,
+        "film-grain: --out names an open descriptor that isn't standard output or standard error",
+      )
       UnfinishedSave { file } => io.report(
         2,
         "film-grain: {file}: it's the hidden file of an unfinished save, so rename that file first",

@@ -14,3 +14,11 @@ pub fn is_unfinished_save(path: Path) -> Bool {
   name = real_path.cut_last('/').1 else real_path
   file_trees.is_unfinished(name) and name.ends_with(".saving~")
 }
+
+// Whether this names a descriptor that's open, whose file `io.save` would empty and write directly.
+// The library refuses the other ways to one, which are links, `..` and /proc.
+pub fn is_open_descriptor(path: Path) -> Bool {
+  text = path.display()
+  names = text.split('/').filter(name => name != "" and name != ".")
+  text.starts_with("/") and names is ["dev", "stdin"] | ["dev", "fd", _] and io.exists(path)
+}
