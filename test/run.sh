@@ -59,6 +59,19 @@ expect_text err 'open descriptor'
 cat in | expect_exit 0 "$PROGRAM" /dev/stdin -o piped --mask /dev/stdin
 cmp new piped
 
+# One pipe can be both the mask and the scan.
+checkers() {
+  echo 'P3 32 32 100'
+  for _ in $(seq 16); do
+    for _ in $(seq 16); do echo '53 53 53 47 47 47'; done
+    for _ in $(seq 16); do echo '47 47 47 53 53 53'; done
+  done
+}
+
+{ echo 'P3 32 32 9'; yes '4 4 4' | head -n 1024; } > gray
+checkers | expect_exit 0 "$PROGRAM" gray -o piped --mask /dev/stdin --match /dev/stdin
+expect_text out 'matched: --size 1.0 --strength 3.00 --curve 100,100,100'
+
 expect_exit 2 "$PROGRAM" missing -o new
 expect_text err 'no such file or folder'
 
