@@ -147,6 +147,11 @@ fn run(options: Options) {
   // A save removes the hidden file that an earlier one left, so it never reads such a file.
   claim before io.read(path, _) { places.is_unfinished_save(path) returned false }
 
+  // A pipe can only be read once, so it never reads a file that it has read under any name.
+  claim before io.read(path, _) {
+    every io.read(earlier, _) returned _ { io.is_same_file(path, earlier) returned false }
+  }
+
   // What's saved is the input's photo with grain, at the maximum value that's asked for, and it
   // keeps the rules. At the photo's own maximum value, converting changes nothing.
   claim before io.save(_, saved, _) {
