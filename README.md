@@ -53,7 +53,8 @@ The shift counts in the new file's levels, against the photo's mean scaled to th
 It's at most 0.5, or up to 1 in a region with such highlights.
 
 ## Blending a repair
-`--mask` and `--match` work alone or together, and either file may be the photo itself.
+`--mask` and `--match` work alone or together, and either file may be the photo itself. One file or pipe
+may also be both the mask and the scan.
 
 **The mask** has the photo's width and height, in either form and with any maximum value. Its
 brightness, as a share of that maximum, multiplies the grain's deviation. So white gets all of the
@@ -125,6 +126,7 @@ These hold for every file and every choice of options.
 - It reads a file only after checking that it isn't such a hidden file. It saves only after checking
   that `--out` isn't an open descriptor, or that it leads to standard output or standard error. Telling
   a hidden file or a descriptor is only tested.
+- It never reads one file twice, under any name that the system says is the same file.
 - It prints the shift and any matched settings only after that save. They're worked out from the photo
   that was read, the one that was saved, and the settings that made the grain. That the printed numbers
   are right is only tested.
@@ -163,6 +165,7 @@ These hold for every file and every choice of options.
 - The arithmetic of the printed shift, against a plain model.
 - The messages and exit codes, and that a plain file's lines have at most 70 characters.
 - That nothing but the photo reaches `--out`, however the standard streams are connected.
+- That a pipe gives the same result as an ordinary file, however the three inputs share it.
 - That a link to the photo, the mask or the scan counts as that file.
 - That a failed run leaves no half-written file. But `-o /dev/stdout` can stop partway, and Ctrl-C
   during a save leaves a hidden file beside `--out`, until the next save to that name.

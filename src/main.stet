@@ -106,8 +106,15 @@ fn read_mask(options: Options, photo: Image) -> Mask {
   :painted(painting)
 }
 
-fn measure_scan(options: Options, photo: Image) -> Measured? {
+// A scan that's the mask itself isn't read again either.
+fn measure_scan(options: Options, photo: Image, mask: Mask) -> Measured? {
   file = try options.scan
+  if options.mask is some(mask_file)
+      and mask is :painted(painting)
+      and io.is_same_file(file.path(), mask_file.path()) {
+    return scan.measure(painting)
+  }
+
   scan.measure(read_image(file, file.path(), options.input.path(), photo))
 }
 
@@ -236,7 +243,7 @@ fn run(options: Options) {
 
   original = read_ppm(options.input, input)
   mask = read_mask(options, original.image)
-  film = chosen_film(options, measure_scan(options, original.image))
+  film = chosen_film(options, measure_scan(options, original.image, mask))
   grainy = grain.add(original.image, film, mask)
   spec unconverted = grainy
   converted = depth.convert(grainy, options.max_value else original.image.max_value)
