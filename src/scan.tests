@@ -43,6 +43,19 @@ test "only the last step rounds, and halves go up" {
   expect levels_of(samples.checkered(20000, [(10000, 1)])) == "0.01 100,100,100"
 }
 
+test "halves go up in heavy 16-bit grain too, and what's just under them goes down" {
+  expect levels_of(samples.checkered(65535, [(12000, 5577), (32000, 6600)])) == "10.07 85,100,92"
+
+  halfway = samples.checkered(40000, [(20000, 9622)])
+  expect levels_of(halfway) == "24.06 100,100,100"
+
+  just_under = samples.painted(32, 32, 40000, (x, y) => {
+    if (x, y) == (1, 0) { [10378, 10378, 10379] } else { halfway.rows[y][x] }
+  })
+
+  expect levels_of(just_under) == "24.05 100,100,100"
+}
+
 test "one channel of one pixel at 0 or the maximum leaves its square out" {
   scan = samples.checkered(100, [(50, 2), (50, 10)])
   (end, channel, spot) = (each(0, 100), each(0..3), each((32, 0), (63, 31)))
