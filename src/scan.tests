@@ -125,6 +125,56 @@ test "the size is at least 1" {
   expect measure(samples.checkered(255, [(128, 9)])).size == 1.0
 }
 
+// ## Halves, in whole numbers
+
+// The nearest whole number to a fraction, with a half going up.
+fn nearest(numerator: Int, denominator: Int) -> F64 {
+  F64((2 * numerator + denominator) / (2 * denominator))
+}
+
+// An odd multiple of `unit`, from `unit` up to `most`.
+fn odd_multiple(edit rng: random.Rng, unit: Int, most: Int) -> Int {
+  unit * (2 * rng.below((most / unit + 1) / 2) + 1)
+}
+
+test "a strength at or next to a half is rounded as its exact fraction is" (seed: u64) {
+  // With these, the strength is an odd number of half hundredths.
+  var rng = random.new(seed)
+  units = [32, 160, 800, 4000, 20000][rng.below(5)]
+  unit = 1 + rng.below(65535 / units)
+  max_value = units * unit
+  halfway = odd_multiple(edit rng, unit, max_value / 2 - 2)
+  for step in max(halfway - 1, 2)..=halfway + 1 {
+    measured = measure(samples.checkered(max_value, [(max_value / 2, step)]))
+    expect measured.strength == nearest(10000 * step, max_value) / 100.0
+  }
+}
+
+test "a share at or next to a half is rounded as its exact fraction is" (seed: u64) {
+  // The highlights have no squares, so theirs is the mean of the other two.
+  var rng = random.new(seed)
+  unit = 1 + rng.below(100)
+  largest = 200 * unit
+  halfway = (1 + rng.below(2)) * odd_multiple(edit rng, unit, largest / 2)
+  for step in halfway - 1..=halfway + 1 {
+    measured = measure(samples.checkered(65535, [(21000, step), (32000, largest)]))
+    expect measured.curve.shadows == nearest(100 * step, largest)
+    expect measured.curve.highlights == nearest(50 * (step + largest), largest)
+  }
+}
+
+test "a size that's exactly halfway goes up, between any two colors" (seed: u64) {
+  // The correlation at 1 pixel is -1/31 across and 1/31 down. So the reach is 1/2, and the size is
+  // exactly 1.15.
+  var rng = random.new(seed)
+  colors: List<Pixel> = List.filled_by(2, at => {
+    [u16(1 + rng.below(65534)), u16(1 + 45000 * at + rng.below(20000)), u16(1 + rng.below(65534))]
+  })
+
+  plaid = samples.painted(32, 32, 65535, (x, y) => colors[((x + 1) / 2 + y / 2) % 2])
+  expect measure(plaid).size == 1.2
+}
+
 // ## A plain model, from the ticket's words
 
 // Fits the plane by improving one of its terms at a time, until it settles.
