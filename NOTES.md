@@ -42,7 +42,6 @@
   luminance still counts every pixel, covered or not.
 - The mask has no say in what `--match` measures, even if the scan is the photo itself.
 - A scan with no grain is refused even if `--strength` is given.
-- A matched setting that's exactly halfway between two rounded values goes up.
 - Whitespace is a space, tab, line feed, vertical tab, form feed or carriage return. A plain file may
   have comments among its pixels, lines of any length, and no line end after its last pixel. So one
   that was cut short inside its very last number is read with that channel wrong.

@@ -81,8 +81,9 @@ the line. Giving all three is refused. This is how they're measured:
    falls to 1/2. It's taken across and down together, and interpolated between whole pixels. The
    **size** is 3.5 times the median reach, less 0.6, and at least 1. Squares with no deviation at all
    don't count toward it.
-5. The size is rounded to one decimal, the strength to two and the curve to whole numbers. If no square
-   is left, or the strength is 0.00, the scan has no grain.
+5. The size is rounded to one decimal, the strength to two and the curve to whole numbers. A setting
+   that's exactly halfway goes up, and one that misses by less than a billionth of its last printed
+   digit may count as halfway. If no square is left, or the strength is 0.00, the scan has no grain.
 
 ### Where matching goes wrong
 It helps to match a crop of plain areas, such as sky or a wall, in the tones around the repair.
@@ -157,7 +158,7 @@ These hold for every file and every choice of options.
   the nearest level.
 - That the grain doesn't repeat between regions, and that it has no step at their edges.
 - That a mask's coverage multiplies the deviation, and that an all-white mask is the same as none.
-- The matched strength and curve, against a plain model.
+- The matched strength and curve, against a plain model, and that each matched setting's halves go up.
 - That the matched size is within half a pixel or 15%, whichever is more, for this program's grain at
   sizes 1 to 8 and the default strength, on a 256x256 mid-gray.
 - That typing the printed settings gives the same file, and that a given option replaces just its own.

@@ -17,8 +17,7 @@ const area = side * side
 
 type Tone = shadows | midtones | highlights
 
-// The deviation is in parts of a level. It becomes a percentage only as it's rounded, so that one
-// which is exactly halfway stays so. A square with no deviation has no reach.
+// The deviation is in parts of a level. A square with no deviation has no reach.
 data Square { tone: Tone, deviation: F64, reach: F64? }
 
 // How far a column or a row is from the middle of its square, in half pixels.
@@ -110,6 +109,14 @@ fn whole_squares(scan: Image) -> List<Square> {
 // Returns none if there are no values.
 fn median(values: [F64]) -> F64? { sorted.quantiles(values, [0.5]).map(found => found[0]) }
 
+// Rounds a count of a setting's last printed digit, with a half going up. Summing a square in
+// floats can leave an exact half up to 3e-10 short, so a miss of a little more than that counts as
+// a half.
+fn round_half_up(count: F64) -> F64 { (count + 5e-10).round() }
+
+// README.md allows no miss of a billionth.
+expect round_half_up(4999.5 - 3e-10) == 5000.0 and round_half_up(4999.5 - 1e-9) == 4999.0
+
 pub fn measure(scan: Image) -> Measured {
   squares = whole_squares(scan)
   medians = Tone.all.map(tone => {
@@ -120,14 +127,14 @@ pub fn measure(scan: Image) -> Measured {
   largest = found.max() else fail NoGrain {}
 
   // A level has 10,000 parts, and the maximum value is 10,000 hundredths of a percent.
-  hundredths = (largest / F64(scan.max_value)).round()
+  hundredths = round_half_up(largest / F64(scan.max_value))
   if hundredths == 0.0 { fail NoGrain {} }
 
   mean = found.sum() / F64(found.size)
-  shares = medians.map(deviation => (100.0 * (deviation else mean) / largest).round())
+  shares = medians.map(deviation => round_half_up(100.0 * (deviation else mean) / largest))
   usual_reach = median(squares.filter_map(square => square.reach)) else panic("a square has grain")
   Measured {
-    size: (size_for(usual_reach) * 10.0).round() / 10.0,
+    size: round_half_up(size_for(usual_reach) * 10.0) / 10.0,
     strength: hundredths / 100.0,
     curve: Curve { shadows: shares[0], midtones: shares[1], highlights: shares[2] },
   }
