@@ -89,6 +89,13 @@ test "an option that's out of range is refused by name" with scenarios {
   })
 }
 
+test "a size that isn't a number is told what a size can be" with scenarios {
+  with_tool(() => {
+    expect run_command("in.ppm -o out.ppm --size {each("2,5", "nan")}")
+      == refusal(2, "--size: has to be a number of pixels, 1 or more (see --help)")
+  })
+}
+
 test "a photo that can't be saved is reported, and no shift is printed" with scenarios {
   with_tool(() => {
     expect run_command("in.ppm -o no/out.ppm")
