@@ -96,6 +96,26 @@ test "a size that isn't a number is told what a size can be" with scenarios {
   })
 }
 
+test "every size is either used, or refused with \"1 or more\"" with scenarios {
+  joiner = each(" ", "=")
+  with_tool(() => {
+    write_file("photo.ppm", small_photo)
+    for sign in ["", "-", "+"] {
+      for start in ["0", "1", "2", ".", "inf", "nan", "x"] {
+        for end in ["", ".5", ",5", "e-8", "e999", "px"] {
+          size = "{sign}{start}{end}"
+          outcome = run_command("photo.ppm -o out.ppm --size{joiner}{size}")
+          if size.to_float() is some(pixels) and pixels >= 1.0 {
+            expect outcome.exit_code == 0
+          } else {
+            expect outcome.exit_code == 2 and outcome.stderr.contains("1 or more")
+          }
+        }
+      }
+    }
+  })
+}
+
 test "a photo that can't be saved is reported, and no shift is printed" with scenarios {
   with_tool(() => {
     expect run_command("in.ppm -o no/out.ppm")
