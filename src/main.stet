@@ -279,8 +279,20 @@ fn shift_line(before: Image, after: Image, side: Side) -> Text {
   "largest shift in a region's mean: {shift.to_fixed(3)} levels ({side}x{side} regions)"
 }
 
+// The library's own words suggest values that no size can have: 0.5, 1e-8, or one with a dash.
+fn reworded(take refusal: cli.Error) -> cli.Error {
+  if "{refusal.name}" != "--size" { return refusal }
+  match refusal.reason {
+    :bad_float => cli.invalid("film-grain", "--size: has to be a number of pixels, 1 or more")
+    :value_starts_with_dash => {
+      cli.invalid("film-grain", "--size needs a value after it: a number of pixels, 1 or more")
+    }
+    else => refusal
+  }
+}
+
 fn main() -> u8 {
-  options = cli.read<Options>("film-grain") catch e { return cli.report(e) }
+  options = cli.read<Options>("film-grain") catch e { return cli.report(reworded(e)) }
   run(options) catch e {
     return match e {
       InvalidFile { file, problem } => io.report(1, "film-grain: {file}: {problem.message}")
