@@ -40,7 +40,7 @@ test "other formats are refused" {
 }
 
 test "a header's numbers are plain digits, above 0" {
-  bad = each("0", "-1", "+1", "1.0", "1x", "0x1", "1_0", "١", "18446744073709551617")
+  bad = each("0", "-1", "+1", "1.0", "1x", "0x1", "1_0", "١", "18446744073709551617x")
   expect decode("P3 {bad} 1 255 0 0 0") fails :bad_width
   expect decode("P3 1 {bad} 255 0 0 0") fails :bad_height
   expect decode("P3 1 1 {bad} 0 0 0") fails :bad_max_value
@@ -78,6 +78,16 @@ test "a raw file ends exactly at its last pixel" {
 
 test "a huge size in a tiny file is refused at once" {
   expect decode("{each("P3", "P6")} 4294967296000 4294967296000 255\n1 2") fails :too_few_pixels
+}
+
+test "a width or a height is never too large to be a number" {
+  form = each("P3", "P6")
+  huge = each("999999999", "1000000000000000000", "18446744073709551617", "9".repeat(400))
+  expect decode("{form} {huge} 1 255\n1 2") fails :too_few_pixels
+  expect decode("{form} 1 {huge} 255\n1 2") fails :too_few_pixels
+  expect decode("{form} {huge} {huge} 255\n1 2") fails :too_few_pixels
+  expect decode("{form} {huge} 0 255\n1 2") fails :bad_height
+  expect decode("{form} 1 1 {huge}\n1 2") fails :bad_max_value
 }
 
 test "a channel has to be a number from 0 to the maximum value" {
