@@ -120,6 +120,7 @@ fn Reader.row(edit self, form: Form, width: Length, max_value: MaxValue) -> List
   }
 
   claim if levels.size >= 3 * width and format.are_in_range(levels, max_value) { succeeds }
+  claim succeeds or fails Problem.too_few_pixels or fails Problem.bad_sample
 
   // The row grows as it's read, so a header that lies about the width can't use up memory.
   var row = List<Pixel>()
@@ -141,6 +142,11 @@ pub fn decode(bytes: [u8]) -> File {
 
   // Every valid file is read, and no other.
   claim succeeds == contents.is_valid()
+
+  // A header's number is only blamed if it's wrong.
+  claim if fails Problem.bad_width { contents.width < 1 }
+  claim if fails Problem.bad_height { contents.height < 1 }
+  claim if fails Problem.bad_max_value { not (1 <= contents.max_value <= 65535) }
 
   // The photo has the file's size, maximum value and pixels.
   claim if succeeds { contents.is_photo(result.image) }
