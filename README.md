@@ -105,6 +105,7 @@ These hold for every file and every choice of options.
 **Reading**
 - The reader accepts every valid PPM file and refuses every other, including one with too few or too
   many pixels. It always finishes, and never crashes.
+- A refusal blames the width, the height or the maximum value only if that number is missing or wrong.
 - The photo that's read has the file's width, height, maximum value and pixels.
 
 **The saved file**

@@ -78,7 +78,11 @@ fn Reader.number(edit self) -> Int? {
   @word().parse_digits(10)
 }
 
-fn Reader.length(edit self) -> Length? { Length.of(try @number()) }
+// One that's too large for a Size is read as the largest. No file has that many pixels either.
+fn Reader.length(edit self) -> Length? {
+  @skip_separators()
+  Length.of(try @word().parse_size_clamped())
+}
 
 fn Reader.max_value(edit self) -> MaxValue? { MaxValue.of(try @number()) }
 
