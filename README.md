@@ -105,7 +105,8 @@ These hold for every file and every choice of options.
 **Reading**
 - The reader accepts every valid PPM file and refuses every other, including one with too few or too
   many pixels. It always finishes, and never crashes.
-- A refusal blames the width, the height or the maximum value only if that number is missing or wrong.
+- It blames the width or the height only if that isn't a whole number above 0, and the maximum value
+  only if that isn't one from 1 to 65535.
 - The photo that's read has the file's width, height, maximum value and pixels.
 
 **The saved file**
@@ -147,6 +148,7 @@ These hold for every file and every choice of options.
 - A photo with no grain at all would keep every rule above, so the grain's look is only tested.
 - That valid files and options always lead to a saved photo is only tested. Measuring a scan, adding
   grain and converting aren't proved free of crashes, but a crash there comes before the save.
+- What's printed goes wherever the shell sends it, so `>> a.ppm` changes a.ppm even if that's the photo.
 - The proofs rely on Stet's library to read and save the bytes that it's given. They don't cover
   running out of memory, or another program changing the files during a run.
 
@@ -169,5 +171,6 @@ These hold for every file and every choice of options.
 - That nothing but the photo reaches `--out`, however the standard streams are connected.
 - That a pipe gives the same result as an ordinary file, however the three inputs share it.
 - That a link to the photo, the mask or the scan counts as that file.
-- That a failed run leaves no half-written file. But `-o /dev/stdout` can stop partway, and Ctrl-C
-  during a save leaves a hidden file beside `--out`, until the next save to that name.
+- That a failed run leaves no half-written file. But `-o /dev/stdout` can stop partway, as can any path
+  in /dev outside /dev/shm, and Ctrl-C during a save leaves a hidden file beside `--out`, until the next
+  save to that name.
