@@ -457,3 +457,76 @@ test "whatever a save leaves behind is refused as an input, and kept" with scena
     expect left_behind > 0
   })
 }
+
+// ## Exact answers
+
+const nine_tones = "P3\n3 3\n65535\n9000 8000 7000 20000 18000 16000 32768 32768 32768\n"
+  + "40000 36000 30000 52000 50000 48000 65000 64000 63000\n"
+  + "0 0 0 30000 20000 10000 65535 65535 65535\n"
+
+// The owner's seeds have to keep their patterns, so these levels may never change.
+test "a seed keeps its exact pattern" with scenarios {
+  (options, wanted) = each(
+    (
+      "",
+      "P3\n3 3\n65535\n6413 5363 4315 19687 17598 15512 33743 33693 33646\n"
+        + "39543 35453 29367 50106 47944 45790 65295 64826 64332\n"
+        + "0 0 0 33981 23891 13806 65535 65535 65535\n",
+    ),
+    (
+      " --size 1.5 --strength 9 --curve 100,70,20 --seed 7 --mask mask.ppm",
+      "P3\n3 3\n65535\n9000 8000 7000 18422 16442 14454 35128 35149 35163\n"
+        + "40965 37004 31028 52142 50210 48254 64910 63748 62590\n"
+        + "0 0 0 28201 18215 8279 65535 65535 65535\n",
+    ),
+  )
+  with_tool(() => {
+    write_file("photo.ppm", nine_tones)
+    write_file("mask.ppm", "P3\n3 3\n4\n0 0 0 2 2 2 4 4 4\n4 4 4 4 4 4 4 4 4\n4 4 4 4 1 0 4 4 4\n")
+    expect run_command("photo.ppm -o out.ppm{options}").exit_code == 0
+    expect read_file("out.ppm") == wanted
+  })
+}
+
+test "comments aren't copied to the new file" with scenarios {
+  with_tool(() => {
+    write_file(
+      "photo.ppm",
+      "P3 # a print\n4#wide\n1 65535\n65534 65520 65535 # the border\n"
+        + "65407 65406 0 257 514 771 32896 32896 32896",
+    )
+    expect run_command("photo.ppm -o out.ppm --strength 0 --max-value 255").exit_code == 0
+    expect read_file("out.ppm") == "P3\n4 1\n255\n254 254 255 254 254 0 1 2 3\n128 128 128\n"
+  })
+}
+
+test "of several reasons to refuse, the first is given, and no file changes" with scenarios {
+  (arguments, wanted) = each(
+    (
+      "in.ppm -o new.ppm --match in.ppm --size 2 --strength 4 --curve 60,100,40",
+      refusal(
+        2,
+        "--match has nothing to measure if --size, --strength and --curve are all given (see --help)",
+      ),
+    ),
+    ("in.ppm -o in.ppm --match {hidden_name}", rename_first(hidden_name)),
+    ("in.ppm -o in.ppm --mask in.ppm", refusal(2, "--out names the input photo")),
+    ("in.ppm -o both.ppm --match both.ppm --mask both.ppm", refusal(2, "--out names the mask")),
+    (
+      "in.ppm -o new.ppm --mask long.ppm",
+      refusal(1, "long.ppm: it has more data than its width and height call for"),
+    ),
+    (
+      "in.ppm -o new.ppm --mask both.ppm --match long.ppm",
+      refusal(1, "both.ppm: the mask is 3x2, but the photo is 18x18"),
+    ),
+  )
+  with_tool(() => {
+    write_file(hidden_name, small_photo)
+    write_file("both.ppm", small_photo)
+    write_file("long.ppm", "P6\n1 1\n255\nabc\n")
+    before = main_host().edit_disk(disk => copy disk.files)
+    expect run_command(arguments) == wanted
+    expect main_host().edit_disk(disk => disk.files == before)
+  })
+}

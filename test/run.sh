@@ -55,6 +55,10 @@ expect_exit 2 "$PROGRAM" in -o /dev/fd/3 3>> all
 expect_text err 'open descriptor'
 [ "$(cat all)" = 'earlier photos' ]
 
+# That's refused before anything is read.
+cat in | expect_exit 2 "$PROGRAM" missing -o /dev/stdin
+expect_text err 'open descriptor'
+
 # A photo from a pipe can be its own mask.
 cat in | expect_exit 0 "$PROGRAM" /dev/stdin -o piped --mask /dev/stdin
 cmp new piped
