@@ -1,43 +1,16 @@
 import cli
 import io
-import ./curve { Curve, Percent }
 import ./depth
-import ./grain { Film, GrainSize }
-import ./image { Image, MaxValue }
+import ./grain { Film }
+import ./image { Image }
 import ./mask { Mask }
+import ./options { Options }
 import ./places
 import ./ppm
 import ./ppm_format as format
 import ./regions { Side }
 import ./retouch
 import ./scan { Measured }
-
-// Adds film grain to a PPM photo, without changing any region's brightness or clipping highlights.
-data Options {
-  input: cli.File,     // the photo to read
-  out: cli.File,       // where to save the new photo
-  size: GrainSize?,    // the width of a clump of grain (2 by default)
-  strength: Percent?,  // the grain's standard deviation, out of full brightness (4 by default)
-  // the percentage of that strength in shadows, midtones and highlights (60,100,40 by default)
-  curve: Curve?,
-  seed: u64 = 0,  // another number gives another pattern
-  mask: cli.File?,  // a PPM of the photo's size: white where grain goes, and black where it doesn't
-  scan: cli.File?,  // a PPM whose grain gives the size, strength and curve, unless they're given
-  max_value: MaxValue?,  // the new file's maximum value, which is the photo's by default
-}
-  where scan is none or size is none or strength is none or curve is none,
-    "--match has nothing to measure if --size, --strength and --curve are all given"
-
-Options is cli.Cli {
-  input as "INPUT",
-  out as "-o --out FILE",
-  size as "--size PIXELS",
-  strength as "--strength PERCENT",
-  curve as "--curve S,M,H",
-  mask as "--mask FILE",
-  scan as "--match FILE",
-  max_value as "--max-value N"
-}
 
 table WouldOverwrite | what: LogLine {
   photo              | "the input photo"
@@ -116,15 +89,6 @@ fn measure_scan(options: Options, photo: Image, mask: Mask) -> Measured? {
   }
 
   scan.measure(read_image(file, file.path(), options.input.path(), photo))
-}
-
-fn chosen_film(options: Options, measured: Measured?) -> Film {
-  Film {
-    size: options.size else measured?.size else 2.0,
-    strength: options.strength else measured?.strength else 4.0,
-    curve: options.curve else measured?.curve else curve.print_film,
-    seed: options.seed,
-  }
 }
 
 fn run(options: Options) {
@@ -243,7 +207,7 @@ fn run(options: Options) {
 
   original = read_ppm(options.input, input)
   mask = read_mask(options, original.image)
-  film = chosen_film(options, measure_scan(options, original.image, mask))
+  film = options.film(measure_scan(options, original.image, mask))
   grainy = grain.add(original.image, film, mask)
   spec unconverted = grainy
   converted = depth.convert(grainy, options.max_value else original.image.max_value)
@@ -279,22 +243,10 @@ fn shift_line(before: Image, after: Image, side: Side) -> Text {
   "largest shift in a region's mean: {shift.to_fixed(3)} levels ({side}x{side} regions)"
 }
 
-// The library's own words suggest values that no size can have: 0.5, 1e-8, or one with a dash.
-fn reworded(take refusal: cli.Error) -> cli.Error {
-  if "{refusal.name}" != "--size" { return refusal }
-  match refusal.reason {
-    :bad_float => cli.invalid("film-grain", "--size: has to be a number of pixels, 1 or more")
-    :value_starts_with_dash => {
-      cli.invalid("film-grain", "--size needs a value after it: a number of pixels, 1 or more")
-    }
-    else => refusal
-  }
-}
-
 fn main() -> u8 {
-  options = cli.read<Options>("film-grain") catch e { return cli.report(reworded(e)) }
-  run(options) catch e {
+  run(options.read()) catch e {
     return match e {
+      cli.Error(refusal) => cli.report(refusal)
       InvalidFile { file, problem } => io.report(1, "film-grain: {file}: {problem.message}")
       WrongMaskSize { file, mask, photo } => io.report(
         1,
