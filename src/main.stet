@@ -5,26 +5,15 @@ import ./grain { Film }
 import ./image { Image }
 import ./mask { Mask }
 import ./options { Options }
-import ./places
+import ./places { stderr, stdout }
 import ./ppm
 import ./ppm_format as format
 import ./regions { Side }
 import ./retouch
 import ./scan { Measured }
 
-table WouldOverwrite | what: LogLine {
-  photo              | "the input photo"
-  mask               | "the mask"
-  scan               | "the scan"
-}
-
-type OpenDescriptor {}
-type UnfinishedSave { file: cli.File }
 type InvalidFile { file: cli.File, problem: ppm.Problem }
 type WrongMaskSize { file: cli.File, mask: (Int, Int), photo: (Int, Int) }
-
-const stdout: Path = "/dev/stdout"
-const stderr: Path = "/dev/stderr"
 
 // Only `run` changes a file, and it's called once, so its claims cover the whole program.
 claim never uses files except [files.read, run]
@@ -95,25 +84,7 @@ fn run(options: Options) {
   claim never uses files except [files.read, io.save]
   claim io.save.calls.size <= 1
 
-  // It saves to --out, and only after finding that this isn't a file that it reads.
-  claim before io.save(path, _, _) {
-    path == options.out.path() and io.is_same_file(options.input.path(), path) returned false
-  }
-
-  claim before io.save(path, _, _) {
-    if options.mask is some(file) { io.is_same_file(file.path(), path) returned false }
-  }
-
-  claim before io.save(path, _, _) {
-    if options.scan is some(file) { io.is_same_file(file.path(), path) returned false }
-  }
-
-  // It doesn't save to an open descriptor, unless that leads to one of the two standard streams.
-  claim before io.save(path, _, _) {
-    places.is_open_descriptor(path) returned false
-      or io.is_same_file(path, stdout) returned true
-      or io.is_same_file(path, stderr) returned true
-  }
+  claim before io.save(path, _, _) { places.may_save_to(path, options) }
 
   // A save removes the hidden file that an earlier one left, so it never reads such a file.
   claim before io.read(path, _) { places.is_unfinished_save(path) returned false }
@@ -178,44 +149,18 @@ fn run(options: Options) {
       or io.is_same_file(options.out.path(), stderr) returned true
   }
 
-  input = options.input.path()
-  output = options.out.path()
-  if places.is_unfinished_save(input) { fail UnfinishedSave { file: options.input } }
-  if options.mask is some(file) and places.is_unfinished_save(file.path()) {
-    fail UnfinishedSave { file }
-  }
-
-  if options.scan is some(file) and places.is_unfinished_save(file.path()) {
-    fail UnfinishedSave { file }
-  }
-
-  if io.is_same_file(input, output) { fail WouldOverwrite.photo }
-  if options.mask is some(file) and io.is_same_file(file.path(), output) {
-    fail WouldOverwrite.mask
-  }
-
-  if options.scan is some(file) and io.is_same_file(file.path(), output) {
-    fail WouldOverwrite.scan
-  }
-
-  // This has to be asked before the save, which puts a new file in the old one's place.
-  is_stdout = io.is_same_file(output, stdout)
-  is_stderr = io.is_same_file(output, stderr)
-  if not is_stdout and not is_stderr and places.is_open_descriptor(output) {
-    fail OpenDescriptor {}
-  }
-
-  original = read_ppm(options.input, input)
+  out = places.check(options)
+  original = read_ppm(options.input, options.input.path())
   mask = read_mask(options, original.image)
   film = options.film(measure_scan(options, original.image, mask))
   grainy = grain.add(original.image, film, mask)
   spec unconverted = grainy
   converted = depth.convert(grainy, options.max_value else original.image.max_value)
   proof depth.keeps_rules(original.image, unconverted, converted, film.region_side(), mask)
-  io.save(output, ppm.encode(original.form, converted))
+  io.save(options.out.path(), ppm.encode(original.form, converted))
 
   lines = summary(options, film, original.image, converted)
-  if not is_stdout { Console.print(lines) } else if not is_stderr { io.print_error(lines) }
+  if not out.is_stdout { Console.print(lines) } else if not out.is_stderr { io.print_error(lines) }
 }
 
 fn summary(options: Options, film: Film, before: Image, after: Image) -> Text {
@@ -253,12 +198,12 @@ fn main() -> u8 {
         "film-grain: {file}: the mask is {mask.0}x{mask.1}, but the photo is {photo.0}x{photo.1}",
       )
       scan.NoGrain(_) => io.report(1, "film-grain: the scan has no grain to match")
-      WouldOverwrite(input) => io.report(2, "film-grain: --out names {input.what}")
-      OpenDescriptor(_) => io.report(
+      places.WouldOverwrite { role } => io.report(2, "film-grain: --out names {role.what}")
+      places.OpenDescriptor(_) => io.report(
         2,
         "film-grain: --out names an open descriptor that isn't standard output or standard error",
       )
-      UnfinishedSave { file } => io.report(
+      places.UnfinishedSave { file } => io.report(
         2,
         "film-grain: {file}: it's the hidden file of an unfinished save, so rename that file first",
       )

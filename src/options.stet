@@ -32,6 +32,21 @@ Options is cli.Cli {
   max_value as "--max-value N"
 }
 
+// What a file that's read is for.
+pub table Role | what: LogLine {
+  photo        | "the input photo"
+  mask         | "the mask"
+  scan         | "the scan"
+}
+
+pub fn Options.file(self, role: Role) -> cli.File? {
+  match role {
+    :photo => @input
+    :mask => @mask
+    :scan => @scan
+  }
+}
+
 pub fn read() -> Options {
   cli.read<Options>("film-grain") catch e { fail reworded(e) }
 }
