@@ -1,7 +1,7 @@
 import cli
 import io
 import ./depth
-import ./grain { Film }
+import ./grain
 import ./image { Image }
 import ./mask { Mask }
 import ./options { Options }
@@ -11,6 +11,7 @@ import ./ppm_format as format
 import ./regions { Side }
 import ./retouch
 import ./scan { Measured }
+import ./summary
 
 type InvalidFile { file: cli.File, problem: ppm.Problem }
 type WrongMaskSize { file: cli.File, mask: (Int, Int), photo: (Int, Int) }
@@ -119,37 +120,15 @@ fn run(options: Options) {
     }
   }
 
-  // The summary is of the photos that were read and saved, and their film, and is printed only
-  // after the save.
+  // The summary is printed after the save, to a stream that doesn't lead to the new photo.
   claim grain.add.calls.size <= 1
   claim depth.convert.calls.size <= 1
   claim never uses Stdout except [Console.print]
-  claim before Console.print(lines) {
-    io.save returned _ and any grain.add(before, film) returned _ {
-      any depth.convert(_, _) returned after { lines == summary(options, film, before, after) }
-    }
-  }
+  claim before Console.print(lines) { summary.may_print(lines, stdout, options) }
+  claim before io.print_error(lines) { summary.may_print(lines, stderr, options) }
+  claim if succeeds { summary.is_printed_where_possible(options) }
 
-  claim before io.print_error(lines) {
-    io.save returned _ and any grain.add(before, film) returned _ {
-      any depth.convert(_, _) returned after { lines == summary(options, film, before, after) }
-    }
-  }
-
-  // It's printed to a stream that doesn't lead to the new photo, if there is one.
-  claim before Console.print(_) { io.is_same_file(options.out.path(), stdout) returned false }
-  claim before io.print_error(_) { io.is_same_file(options.out.path(), stderr) returned false }
-  claim if succeeds {
-    Console.print called or io.is_same_file(options.out.path(), stdout) returned true
-  }
-
-  claim if succeeds {
-    Console.print called
-      or io.print_error called
-      or io.is_same_file(options.out.path(), stderr) returned true
-  }
-
-  out = places.check(options)
+  destination = places.check(options)
   original = read_ppm(options.input, options.input.path())
   mask = read_mask(options, original.image)
   film = options.film(measure_scan(options, original.image, mask))
@@ -158,34 +137,7 @@ fn run(options: Options) {
   converted = depth.convert(grainy, options.max_value else original.image.max_value)
   proof depth.keeps_rules(original.image, unconverted, converted, film.region_side(), mask)
   io.save(options.out.path(), ppm.encode(original.form, converted))
-
-  lines = summary(options, film, original.image, converted)
-  if not out.is_stdout { Console.print(lines) } else if not out.is_stderr { io.print_error(lines) }
-}
-
-fn summary(options: Options, film: Film, before: Image, after: Image) -> Text {
-  require before.width == after.width, before.height == after.height
-  claim never panics
-
-  shift = shift_line(before, after, film.region_side())
-  if options.scan is none { shift } else { "{matched_line(options, film)}\n{shift}" }
-}
-
-// The settings that weren't given, as they'd be typed.
-fn matched_line(options: Options, film: Film) -> Text {
-  var line = "matched:"
-  if options.size is none { line.add(" --size {film.size.to_fixed(1)}") }
-  if options.strength is none { line.add(" --strength {film.strength.to_fixed(2)}") }
-  if options.curve is none { line.add(" --curve {film.curve}") }
-  line
-}
-
-fn shift_line(before: Image, after: Image, side: Side) -> Text {
-  require before.width == after.width, before.height == after.height
-  claim never panics
-
-  shift = regions.largest_shift(before, after, side)
-  "largest shift in a region's mean: {shift.to_fixed(3)} levels ({side}x{side} regions)"
+  summary.print(summary.text(options, film, original.image, converted), destination)
 }
 
 fn main() -> u8 {

@@ -4,6 +4,7 @@ import server/scenarios {
   write_file,
 }
 import ./curve { Curve }
+import ./grain { Film }
 import ./image { MaxValue }
 import ./samples
 
@@ -60,13 +61,6 @@ test "the defaults are those in README.md" with scenarios {
       == success(16)
     expect read_file_bytes("default.ppm") == read_file_bytes("named.ppm")
   })
-}
-
-test "the printed shift is measured from the two photos" {
-  before = samples.painted(4, 2, 255, (_, _) => [100; 3])
-  after = samples.painted(4, 2, 255, (x, y) => if (x, y) == (3, 1) { [95; 3] } else { [100; 3] })
-  expect shift_line(before, after, 2)
-    == "largest shift in a region's mean: 1.250 levels (2x2 regions)"
 }
 
 test "an option that's out of range is refused by name" with scenarios {
@@ -298,13 +292,6 @@ test "typing the printed settings gives the very same file" with scenarios {
       == CommandResult { stdout: "{shift}\n" }
     expect read_file_bytes("done.ppm") == read_file_bytes("typed.ppm")
   })
-}
-
-test "every rounded size and strength reads back as the same number" {
-  for units in 1..=10000 {
-    (size, strength) = (F64(units) / 10.0, F64(units) / 100.0)
-    expect size.to_fixed(1).to_float() == size and strength.to_fixed(2).to_float() == strength
-  }
 }
 
 test "a scan with no grain is refused, even if the strength is given" with scenarios {
