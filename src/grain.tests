@@ -291,7 +291,7 @@ test "an all-white mask gives the same photo as none" (
 ) {
   photo = samples.speckled(width, height, max_value, film.seed)
   painting = samples.painted(width, height, white, (_, _) => [u16(white); 3])
-  expect add(photo, film, :painted(painting)).rows == add(photo, film).rows
+  expect add(photo, film, :painted(Frozen.of(painting))).rows == add(photo, film).rows
 }
 
 test "with any mask the rules hold, and no pixel moves more than its coverage allows" (
@@ -303,7 +303,7 @@ test "with any mask the rules hold, and no pixel moves more than its coverage al
 ) {
   photo = samples.speckled(width, height, max_value, film.seed)
   painting = samples.marked(width, height, white, film.seed +% 1)
-  grainy = add(photo, film, :painted(painting))
+  grainy = add(photo, film, :painted(Frozen.of(painting)))
   expect_rules(photo, grainy, film.region_side())
   for y, row in grainy.rows {
     for x, pixel in row {
@@ -322,7 +322,7 @@ test "coverage multiplies the deviation, even where the grain has already faded"
 
   // Each region has stripes of every coverage, from 0 to 1 in quarters.
   stripes = samples.painted(96, 96, 4, (x, _) => [u16(x % 5); 3])
-  grainy = add(photo, usual, :painted(stripes))
+  grainy = add(photo, usual, :painted(Frozen.of(stripes)))
   for quarters in 0..=4 {
     columns = List.filled_by(19, stripe => 5 * stripe + quarters)
     measured = spread(grainy.rows.flat_map(row => columns.map(x => row[x])), 1, u16(level))
@@ -335,5 +335,5 @@ test "a region with one covered pixel stays unchanged" {
   dots =
     samples.painted(96, 96, 1, (x, y) => if x % 16 == 3 and y % 16 == 8 { [1; 3] } else { [0; 3] })
   photo = flat(32768, 65535)
-  expect add(photo, Film { ..usual, strength: 20.0 }, :painted(dots)).rows == photo.rows
+  expect add(photo, Film { ..usual, strength: 20.0 }, :painted(Frozen.of(dots))).rows == photo.rows
 }

@@ -2,7 +2,8 @@
 import ./color
 import ./image { Image }
 
-pub type Mask = everywhere | painted(Image)
+// The painting is shared, since it may be the photo itself.
+pub type Mask = everywhere | painted(Frozen<Image>)
 
 pub fn Mask.fits(self, photo: Image) -> Bool {
   match self {

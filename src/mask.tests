@@ -2,7 +2,7 @@ import ./image { MaxValue, Pixel }
 import ./samples
 
 fn coverage_of(pixel: Pixel, max_value: MaxValue) -> F64 {
-  Mask.painted(samples.painted(1, 1, max_value, (_, _) => pixel)).coverage(0, 0)
+  Mask.painted(Frozen.of(samples.painted(1, 1, max_value, (_, _) => pixel))).coverage(0, 0)
 }
 
 test "white covers exactly all and black none, at every maximum value" {

@@ -33,7 +33,7 @@ test "with no changes, the photo is the same" (
 test "where the mask is black, a change that's asked for is dropped" {
   photo = samples.painted(3, 1, 255, (_, _) => [100; 3])
   painting = samples.painted(3, 1, 65535, (x, _) => [0, 0, u16(x)])
-  changed = apply(photo, 3, :painted(painting), _ => {
+  changed = apply(photo, 3, :painted(Frozen.of(painting)), _ => {
     [color.gray(5.0), color.gray(5.0), color.gray(-10.0)]
   })
 
