@@ -2,14 +2,14 @@
 import ./image { MaxValue }
 
 // A level is in range, and isn't at the maximum unless it was before.
-pub spec fn is_unclipped(before: Int, after: Int, max_value: Int) -> Bool {
+pub spec fn is_allowed_level(before: Int, after: Int, max_value: Int) -> Bool {
   0 <= after <= max_value and (before == max_value or after != max_value)
 }
 
 pub spec fn is_balanced(before: [u16], after: [u16], max_value: Int) -> Bool {
   after.size == before.size
     and after.sum() == before.sum()
-    and every at in 0..before.size { is_unclipped(before[at], after[at], max_value) }
+    and every at in 0..before.size { is_allowed_level(before[at], after[at], max_value) }
 }
 
 // Scales the amounts down until they add up to `target`. What's lost in rounding one is carried to

@@ -1,15 +1,10 @@
 // Converts a photo to another maximum value.
-part proofs/depth
-
 import parallel
-import ./image { Channel, Image, MaxValue }
-import ./mask { Mask }
-import ./regions { Region, Side }
-import ./retouch
+import ./image { Image, MaxValue }
 
 // The exact value, was * to / from, is at most half a level below `level` and less than half above
 // it. The exception is a highlight that this would clip.
-spec fn is_converted_level(was: Int, level: Int, from: Int, to: Int) -> Bool {
+pub spec fn is_converted_level(was: Int, level: Int, from: Int, to: Int) -> Bool {
   if was < from and 2 * was * to >= (2 * to - 1) * from {
     level == to - 1
   } else {
@@ -17,7 +12,7 @@ spec fn is_converted_level(was: Int, level: Int, from: Int, to: Int) -> Bool {
   }
 }
 
-spec fn is_converted_pixel(before: Image, after: Image, x: Int, y: Int) -> Bool {
+pub spec fn is_converted_pixel(before: Image, after: Image, x: Int, y: Int) -> Bool {
   every channel in 0..3 {
     is_converted_level(
       before.rows[y][x][channel],
@@ -31,54 +26,6 @@ spec fn is_converted_pixel(before: Image, after: Image, x: Int, y: Int) -> Bool 
 pub spec fn is_converted(before: Image, after: Image) -> Bool {
   after.width == before.width and after.height == before.height and every y in 0..before.height {
     every x in 0..before.width { is_converted_pixel(before, after, x, y) }
-  }
-}
-
-// The photo keeps its size, and a channel that was below the old maximum is below the new one.
-pub spec fn is_unclipped(before: Image, after: Image) -> Bool {
-  after.width == before.width and after.height == before.height and every y in 0..before.height {
-    every x in 0..before.width {
-      every channel in 0..3 {
-        if before.rows[y][x][channel] < before.max_value {
-          after.rows[y][x][channel] < after.max_value
-        }
-      }
-    }
-  }
-}
-
-// The mean of `after` is less than one of its levels from the mean of `before`, scaled to them.
-spec fn keeps_mean(before: [u16], after: [u16], from: Int, to: Int) -> Bool {
-  (after.sum() * from - before.sum() * to).abs() < before.size * from
-}
-
-// Each region keeps its mean red, green and blue to within a level, and so its mean brightness.
-pub spec fn keeps_means(before: Image, after: Image, side: Side) -> Bool {
-  every row in 0..regions.rows(before, side) {
-    every column in 0..regions.columns(before, side) {
-      every channel in 0..3 {
-        keeps_mean(
-          regions.at(before, side, column, row).levels(before, channel),
-          regions.at(before, side, column, row).levels(after, channel),
-          before.max_value,
-          after.max_value,
-        )
-      }
-    }
-  }
-}
-
-// Wherever the mask is black, the pixel is only converted, which at the same maximum value leaves
-// it exactly as it was.
-pub spec fn only_converts_uncovered(before: Image, after: Image, mask: Mask) -> Bool {
-  :painted(painting) = mask else return true
-  mask.fits(before) and mask.fits(after) and every y in 0..before.height {
-    every x in 0..before.width {
-      if painting.rows[y][x] == [0, 0, 0] {
-        is_converted_pixel(before, after, x, y)
-          and (after.max_value != before.max_value or after.rows[y][x] == before.rows[y][x])
-      }
-    }
   }
 }
 

@@ -6,6 +6,7 @@ import ./image { Image }
 import ./mask { Mask }
 import ./regions { Region, Side }
 import ./retouch
+import ./rules
 
 pub type GrainSize = F64
   where it >= 1.0 and it.is_finite(), "has to be a number of pixels, 1 or more"
@@ -92,9 +93,9 @@ fn Grain.limited_change(self) -> Color {
 
 pub fn add(photo: Image, film: Film, mask: Mask = :everywhere) -> Image {
   require mask.fits(photo)
-  claim retouch.is_unclipped(photo, result)
-  claim retouch.keeps_totals(photo, result, film.region_side())
-  claim retouch.keeps_uncovered(photo, result, mask)
+  claim rules.has_allowed_levels(photo, result)
+  claim rules.keeps_totals(photo, result, film.region_side())
+  claim rules.keeps_uncovered(photo, result, mask)
 
   retouch.apply(photo, film.region_side(), mask, region => {
     film.grains(photo, region, mask).map(grain => grain.limited_change())

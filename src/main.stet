@@ -2,14 +2,11 @@ import cli
 import io
 import ./depth
 import ./grain
-import ./image { Image }
 import ./inputs { Inputs }
 import ./options { Options }
 import ./places { stderr, stdout }
 import ./ppm
-import ./ppm_format as format
-import ./regions { Side }
-import ./retouch
+import ./rules
 import ./scan
 import ./summary
 
@@ -17,50 +14,14 @@ import ./summary
 claim never uses files except [files.read, run]
 claim before run(_) { run never called }
 
-// These are the rules about the new photo, of the bytes in the two files.
-spec fn keeps_rules(read: [u8], saved: [u8], before: Image, after: Image, side: Side) -> Bool {
-  format.contents(read).is_valid()
-    and format.contents(read).is_photo(before)
-    and format.contents(saved).is_valid()
-    and format.contents(saved).is_photo(after)
-    and format.contents(saved).magic == format.contents(read).magic
-    and depth.is_unclipped(before, after)
-    and depth.keeps_means(before, after, side)
-    and if after.max_value == before.max_value { retouch.keeps_totals(before, after, side) }
-}
-
 fn run(options: Options) {
   claim never uses files except [files.read, io.save]
-  claim io.save.calls.size <= 1
-
-  claim before io.save(path, _, _) { places.may_save_to(path, options) }
-
   claim before io.read(path, _) { inputs.may_read(path) }
 
-  // What's saved is the input's photo with grain, at the maximum value that's asked for, and it
-  // keeps the rules. At the photo's own maximum value, converting changes nothing.
-  claim before io.save(_, saved, _) {
-    any io.read(path, _) returned read {
-      path == options.input.path() and any grain.add(before, film) returned grainy {
-        any depth.convert(_, _) returned after {
-          after.max_value == (options.max_value else before.max_value)
-            and depth.is_converted(grainy, after)
-            and (after.max_value != before.max_value or after == grainy)
-            and keeps_rules(read, saved, before, after, film.region_side())
-        }
-      }
-    }
-  }
-
-  // It gets no grain wherever the picture in the mask's file is black, and is only converted.
-  claim before io.save(_, _, _) {
-    any grain.add(before, _, mask) returned _ {
-      any depth.convert(_, _) returned after {
-        inputs.is_mask_asked_for(mask, options, before)
-          and depth.only_converts_uncovered(before, after, mask)
-      }
-    }
-  }
+  claim io.save.calls.size <= 1
+  claim before io.save(path, _, _) { places.may_save_to(path, options) }
+  claim before io.save(_, saved, _) { is_new_photo(saved, options) }
+  claim before io.save(_, _, _) { follows_mask(options) }
 
   // The summary is printed after the save, to a stream that doesn't lead to the new photo.
   claim grain.add.calls.size <= 1
@@ -76,9 +37,34 @@ fn run(options: Options) {
   grainy = grain.add(photo, film, mask)
   spec unconverted = grainy
   converted = depth.convert(grainy, options.max_value else photo.max_value)
-  proof depth.keeps_rules(photo, unconverted, converted, film.region_side(), mask)
+  proof rules.survive_converting(photo, unconverted, converted, film.region_side(), mask)
   io.save(options.out.path(), ppm.encode(form, converted))
   summary.print(summary.text(options, film, photo, converted), destination)
+}
+
+// What's saved is the input's photo with grain, at the maximum value that's asked for, and it keeps
+// the rules. At the photo's own maximum value, converting changes nothing.
+spec fn is_new_photo(saved: [u8], options: Options) -> Bool {
+  any io.read(path, _) returned read {
+    path == options.input.path() and any grain.add(before, film) returned grainy {
+      any depth.convert(_, _) returned after {
+        after.max_value == (options.max_value else before.max_value)
+          and depth.is_converted(grainy, after)
+          and (after.max_value != before.max_value or after == grainy)
+          and rules.are_kept(read, saved, before, after, film.region_side())
+      }
+    }
+  }
+}
+
+// The new photo gets no grain wherever the picture in the mask's file is black.
+spec fn follows_mask(options: Options) -> Bool {
+  any grain.add(before, _, mask) returned _ {
+    any depth.convert(_, _) returned after {
+      inputs.is_mask_asked_for(mask, options, before)
+        and rules.only_converts_uncovered(before, after, mask)
+    }
+  }
 }
 
 fn main() -> u8 {

@@ -5,7 +5,7 @@ import server/scenarios {
 }
 import ./curve { Curve }
 import ./grain { Film }
-import ./image { MaxValue }
+import ./image { Image, MaxValue }
 import ./samples
 
 const flat_gray = "P3\n18 18\n255\n" + "128 128 128 128 128 128 128 128 128\n".repeat(108)

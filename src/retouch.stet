@@ -1,4 +1,4 @@
-// Changes a whole photo, a region at a time. This is where the rules about the new photo are kept.
+// Changes a whole photo, a region at a time.
 part proofs/retouch
 
 import parallel
@@ -7,51 +7,12 @@ import ./color { Color }
 import ./image { Channel, Image, Pixel }
 import ./mask { Mask }
 import ./regions { Region, Side }
-
-// The photo keeps its size and its maximum value, and no channel is newly at that maximum.
-pub spec fn is_unclipped(before: Image, after: Image) -> Bool {
-  after.width == before.width
-    and after.height == before.height
-    and after.max_value == before.max_value
-    and every y in 0..before.height {
-      every x in 0..before.width {
-        every channel in 0..3 {
-          balance.is_unclipped(
-            before.rows[y][x][channel],
-            after.rows[y][x][channel],
-            before.max_value,
-          )
-        }
-      }
-    }
-}
-
-// Each region has the same total of red, of green and of blue, and so the same mean brightness.
-pub spec fn keeps_totals(before: Image, after: Image, side: Side) -> Bool {
-  every row in 0..regions.rows(before, side) {
-    every column in 0..regions.columns(before, side) {
-      every channel in 0..3 {
-        regions.at(before, side, column, row).levels(after, channel).sum()
-          == regions.at(before, side, column, row).levels(before, channel).sum()
-      }
-    }
-  }
-}
-
-// Wherever the mask is black, the pixel is exactly as it was.
-pub spec fn keeps_uncovered(before: Image, after: Image, mask: Mask) -> Bool {
-  :painted(painting) = mask else return true
-  every y in 0..before.height {
-    every x in 0..before.width {
-      if painting.rows[y][x] == [0, 0, 0] { after.rows[y][x] == before.rows[y][x] }
-    }
-  }
-}
+import ./rules
 
 // The new levels of one region, for each channel.
 type Patch = List<List<u16>>
 
-spec fn is_balanced(patch: Patch, photo: Image, region: Region) -> Bool {
+spec fn is_balanced_patch(patch: Patch, photo: Image, region: Region) -> Bool {
   patch.size == 3 and every channel in 0..3 {
     balance.is_balanced(region.levels(photo, channel), patch[channel], photo.max_value)
   }
@@ -60,7 +21,7 @@ spec fn is_balanced(patch: Patch, photo: Image, region: Region) -> Bool {
 spec fn are_balanced(patches: [List<Patch>], photo: Image, side: Side) -> Bool {
   patches.size == regions.rows(photo, side) and every row in 0..patches.size {
     patches[row].size == regions.columns(photo, side) and every column in 0..patches[row].size {
-      is_balanced(patches[row][column], photo, regions.at(photo, side, column, row))
+      is_balanced_patch(patches[row][column], photo, regions.at(photo, side, column, row))
     }
   }
 }
@@ -86,7 +47,7 @@ spec fn all_spare_black(patches: [List<Patch>], photo: Image, side: Side, mask: 
 // A pixel where the mask is black gets no change, whatever was asked for it.
 fn balanced_patch(photo: Image, region: Region, mask: Mask, changes: [Color]) -> Patch {
   require mask.fits(photo), changes.size == region.width * region.height
-  claim is_balanced(result, photo, region)
+  claim is_balanced_patch(result, photo, region)
   claim spares_black(result, photo, region, mask)
 
   is_black = List.filled_by(changes.size, at => {
@@ -115,8 +76,8 @@ fn pixel_at(photo: Image, side: Side, patches: [List<Patch>], x: Int, y: Int) ->
 
 fn assemble(photo: Image, side: Side, patches: [List<Patch>]) -> Image {
   proved require are_balanced(patches, photo, side)
-  claim is_unclipped(photo, result)
-  claim keeps_totals(photo, result, side)
+  claim rules.has_allowed_levels(photo, result)
+  claim rules.keeps_totals(photo, result, side)
   claim is_assembled(result, photo, side, patches)
 
   rows = parallel.filled_by(
@@ -126,11 +87,11 @@ fn assemble(photo: Image, side: Side, patches: [List<Patch>]) -> Image {
   prove every y in 0..photo.height {
     every x in 0..photo.width {
       every channel in 0..3 {
-        balance.is_unclipped(photo.rows[y][x][channel], rows[y][x][channel], photo.max_value)
+        balance.is_allowed_level(photo.rows[y][x][channel], rows[y][x][channel], photo.max_value)
       }
     }
   } by {
-    pixel_is_unclipped(photo, side, patches, x, y, channel)
+    pixel_has_allowed_level(photo, side, patches, x, y, channel)
   }
 
   after = Image(photo.width, photo.height, photo.max_value, rows)
@@ -156,9 +117,9 @@ pub fn apply(
   changes: pure fn(Region) -> List<Color>,
 ) -> Image {
   require mask.fits(photo)
-  claim is_unclipped(photo, result)
-  claim keeps_totals(photo, result, side)
-  claim keeps_uncovered(photo, result, mask)
+  claim rules.has_allowed_levels(photo, result)
+  claim rules.keeps_totals(photo, result, side)
+  claim rules.keeps_uncovered(photo, result, mask)
 
   patches = parallel.filled_by(regions.rows(photo, side), row => {
     List.filled_by(regions.columns(photo, side), column => {

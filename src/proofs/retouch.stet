@@ -1,7 +1,7 @@
 // Shows that what holds of each patch holds of the photo that's assembled from them.
 part of retouch
 
-proof fn pixel_is_unclipped(
+proof fn pixel_has_allowed_level(
   photo: Image,
   side: Side,
   patches: [List<Patch>],
@@ -10,7 +10,7 @@ proof fn pixel_is_unclipped(
   channel: Channel,
 ) {
   require are_balanced(patches, photo, side), 0 <= x < photo.width, 0 <= y < photo.height
-  claim balance.is_unclipped(
+  claim balance.is_allowed_level(
     photo.rows[y][x][channel],
     pixel_at(photo, side, patches, x, y)[channel],
     photo.max_value,
@@ -42,7 +42,7 @@ proof fn level_reads_back(
   spec region = regions.at(photo, side, column, row)
   spec x = region.left + at % region.width
   spec y = region.top + at / region.width
-  prove is_balanced(patches[row][column], photo, region)
+  prove is_balanced_patch(patches[row][column], photo, region)
   prove at < region.width * region.height
   prove at / region.width < region.height
   prove x / side == column and y / side == row
@@ -65,7 +65,7 @@ proof fn region_keeps_total(
 
   spec region = regions.at(photo, side, column, row)
   spec levels = patches[row][column][channel]
-  prove is_balanced(patches[row][column], photo, region)
+  prove is_balanced_patch(patches[row][column], photo, region)
   prove every at in 0..levels.size { region.levels(after, channel)[at] == levels[at] } by {
     level_reads_back(after, photo, side, patches, column, row, channel, at)
   }
@@ -88,7 +88,7 @@ proof fn black_pixel_is_kept(
   spec region = regions.at(photo, side, x / side, y / side)
   spec at = (y - region.top) * region.width + (x - region.left)
   prove region.left + at % region.width == x and region.top + at / region.width == y
-  prove is_balanced(patches[y / side][x / side], photo, region)
+  prove is_balanced_patch(patches[y / side][x / side], photo, region)
   prove spares_black(patches[y / side][x / side], photo, region, mask)
 }
 
@@ -101,7 +101,7 @@ proof fn uncovered_pixels_are_kept(
 ) {
   require mask.fits(photo), are_balanced(patches, photo, side)
   require all_spare_black(patches, photo, side, mask), is_assembled(after, photo, side, patches)
-  claim keeps_uncovered(photo, after, mask)
+  claim rules.keeps_uncovered(photo, after, mask)
 
   prove every y in 0..photo.height {
     every x in 0..photo.width {

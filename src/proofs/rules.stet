@@ -1,12 +1,12 @@
 // Shows that converting a photo with grain keeps the rules, in the new levels.
-part of depth
+part of rules
 
 spec fn is_within_a_level(was: Int, level: Int, from: Int, to: Int) -> Bool {
   (level * from - was * to).abs() < from
 }
 
-proof fn level_keeps_rules(was: Int, level: Int, from: MaxValue, to: MaxValue) {
-  require 0 <= was <= from, is_converted_level(was, level, from, to)
+proof fn converted_level_is_near(was: Int, level: Int, from: MaxValue, to: MaxValue) {
+  require 0 <= was <= from, depth.is_converted_level(was, level, from, to)
   claim is_within_a_level(was, level, from, to)
   claim if was < from { level < to }
 }
@@ -23,7 +23,7 @@ proof fn near_levels_keep_mean(before: [u16], after: [u16], from: MaxValue, to: 
 }
 
 proof fn region_keeps_mean(before: Image, after: Image, region: Region, channel: Channel) {
-  require is_converted(before, after), region.is_inside(before)
+  require depth.is_converted(before, after), region.is_inside(before)
   claim keeps_mean(
     region.levels(before, channel),
     region.levels(after, channel),
@@ -36,17 +36,23 @@ proof fn region_keeps_mean(before: Image, after: Image, region: Region, channel:
   prove every at in 0..was.size {
     is_within_a_level(was[at], levels[at], before.max_value, after.max_value)
   } by {
-    level_keeps_rules(was[at], levels[at], before.max_value, after.max_value)
+    converted_level_is_near(was[at], levels[at], before.max_value, after.max_value)
   }
 
   near_levels_keep_mean(was, levels, before.max_value, after.max_value)
 }
 
-pub proof fn keeps_rules(before: Image, grainy: Image, after: Image, side: Side, mask: Mask) {
-  require mask.fits(before), retouch.is_unclipped(before, grainy)
-  require retouch.keeps_totals(before, grainy, side), retouch.keeps_uncovered(before, grainy, mask)
-  require is_converted(grainy, after), after.max_value != grainy.max_value or after == grainy
-  claim is_unclipped(before, after)
+pub proof fn survive_converting(
+  before: Image,
+  grainy: Image,
+  after: Image,
+  side: Side,
+  mask: Mask,
+) {
+  require mask.fits(before), has_allowed_levels(before, grainy)
+  require keeps_totals(before, grainy, side), keeps_uncovered(before, grainy, mask)
+  require depth.is_converted(grainy, after), after.max_value != grainy.max_value or after == grainy
+  claim keeps_highlights(before, after)
   claim keeps_means(before, after, side)
   claim only_converts_uncovered(before, after, mask)
 
