@@ -30,15 +30,15 @@ pub fn Color.times(self, other: Color) -> Color {
   Color { red: @red * other.red, green: @green * other.green, blue: @blue * other.blue }
 }
 
-// Uses the weights of BT.709, which is the color space of PPM.
-pub fn Color.luminance(self) -> F64 { 0.2126 * @red + 0.7152 * @green + 0.0722 * @blue }
+// Brightness, or luminance, uses the weights of BT.709, which is the color space of PPM.
+pub fn Color.brightness_in_levels(self) -> F64 { 0.2126 * @red + 0.7152 * @green + 0.0722 * @blue }
 
-expect (gray(100.0).luminance() - 100.0).abs() < 1e-9
+expect (gray(100.0).brightness_in_levels() - 100.0).abs() < 1e-9
 
 pub const parts_per_level = 10_000
 
-// A pixel's luminance, in parts of a level. This is exact, where `luminance` can put a gray just
-// above or below its own level.
-pub fn brightness(pixel: Pixel) -> Int {
+// The same quantity, in parts of a level. This is exact, where `brightness_in_levels` can put a
+// gray just above or below its own level.
+pub fn brightness_in_parts(pixel: Pixel) -> Int {
   2126 * Int(pixel[0]) + 7152 * Int(pixel[1]) + 722 * Int(pixel[2])
 }

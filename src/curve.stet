@@ -1,4 +1,4 @@
-// How the strength of grain varies with luminance.
+// How the strength of grain varies with brightness.
 
 pub type Percent = F64 where 0.0 <= it <= 100.0, "has to be from 0 to 100"
 
@@ -27,11 +27,11 @@ pub Curve is FromText {
 
 fn percent(text: Str) -> Percent? { Percent.of(try text.trim().to_float()) }
 
-// The share of the full strength, from 0 to 1, at a luminance from 0 to 1. The three points sit in
+// The share of the full strength, from 0 to 1, at a brightness from 0 to 1. The three points sit in
 // the middle of each third of the range. The curve eases between them, and is flat beyond them.
-pub fn Curve.share_at(self, luminance: F64) -> F64 {
-  outer = if luminance < 0.5 { @shadows } else { @highlights }
-  distance = min((luminance - 0.5).abs() * 3.0, 1.0)
+pub fn Curve.share_at(self, brightness: F64) -> F64 {
+  outer = if brightness < 0.5 { @shadows } else { @highlights }
+  distance = min((brightness - 0.5).abs() * 3.0, 1.0)
   eased = distance * distance * (3.0 - 2.0 * distance)
   (@midtones + (outer - @midtones) * eased) / 100.0
 }

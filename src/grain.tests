@@ -14,7 +14,7 @@ fn spread(pixels: [Pixel], channel: Channel, level: u16) -> F64 {
 }
 
 // The spread of what's been added to a flat photo's green channel, in levels.
-fn deviation(level: u16, film: Film, max_value: MaxValue = 255) -> F64 {
+fn added_deviation(level: u16, film: Film, max_value: MaxValue = 255) -> F64 {
   spread(add(flat(level, max_value), film).rows.flat_map(row => row), 1, level)
 }
 
@@ -89,14 +89,14 @@ test "a region is 8 grains wide, from 16 to 256 pixels" {
 test "the strength is the grain's standard deviation, at any size and depth" {
   film = Film { ..usual, size: each(1.0, 2.0, 4.0), strength: each(2.0, 10.0) }
   max_value: MaxValue = each(255, 65535)
-  percent = 100.0 * deviation(u16(max_value / 2), film, max_value) / F64(max_value)
+  percent = 100.0 * added_deviation(u16(max_value / 2), film, max_value) / F64(max_value)
   expect 0.93 < percent / film.strength < 1.07
 }
 
 test "the curve sets the grain of each tone" {
   film = Film { ..usual, curve: Curve { shadows: 25.0, midtones: 50.0, highlights: 100.0 } }
   (level, share) = each((40, 0.25), (128, 0.5), (215, 1.0))
-  expect 0.93 < deviation(u16(level), film) / (0.04 * 255.0 * share) < 1.07
+  expect 0.93 < added_deviation(u16(level), film) / (0.04 * 255.0 * share) < 1.07
 }
 
 test "the shadows, midtones and highlights of one photo each get their own grain" {
@@ -147,7 +147,7 @@ test "grain follows the luminance around a pixel, and not the pixel's own" {
     samples.painted(32, 32, 255, (x, y) => if (x + y) % 2 == 0 { [30; 3] } else { [225; 3] })
   film = Film { ..usual, curve: Curve { shadows: 0.0, midtones: 100.0, highlights: 0.0 } }
   expect add(checkers, film).rows != checkers.rows
-  expect deviation(each(30, 225), film) == 0.0
+  expect added_deviation(each(30, 225), film) == 0.0
 }
 
 test "grain fades near 0 and the maximum, so it leaves no flat spots there" {
@@ -165,9 +165,9 @@ test "a channel that's near an end fades without the others" {
 }
 
 test "mid-gray gets no more grain than a strength of 20 gives" {
-  strongest = deviation(32767, Film { ..usual, strength: 100.0 }, 65535)
-  expect deviation(32767, Film { ..usual, strength: 20.0 }, 65535) == strongest
-  expect deviation(32767, Film { ..usual, strength: 19.0 }, 65535) < strongest
+  strongest = added_deviation(32767, Film { ..usual, strength: 100.0 }, 65535)
+  expect added_deviation(32767, Film { ..usual, strength: 20.0 }, 65535) == strongest
+  expect added_deviation(32767, Film { ..usual, strength: 19.0 }, 65535) < strongest
 }
 
 test "larger grain varies more slowly" {
@@ -224,7 +224,7 @@ fn asked_deviation(photo: Image, film: Film, x: Int, y: Int) -> F64 {
     row => row[max(x - 2, 0)..min(x + 3, photo.width)]
   )
   full = F64(photo.max_value)
-  luminance = around.sum(pixel => color.of(pixel).luminance()) / F64(around.size) / full
+  luminance = around.sum(pixel => color.of(pixel).brightness_in_levels()) / F64(around.size) / full
   full * film.strength / 100.0 * film.curve.share_at(luminance)
 }
 
@@ -253,7 +253,7 @@ test "a region's grain adds up to 0 before it's rounded" (
   film: Film,
 ) {
   photo = samples.speckled(width, height, max_value, film.seed)
-  grains = film.grains(photo, Region { left: 0, top: 0, width, height })
+  grains = film.grains(photo, Region { left: 0, top: 0, width, height }, :everywhere)
   for channel in 0..3 {
     expect grains.sum(grain => grain.change.level(channel)).abs() < 0.001
   }
@@ -261,7 +261,8 @@ test "a region's grain adds up to 0 before it's rounded" (
 
 test "the faintest strength doesn't overflow the correction" {
   film = Film { ..usual, strength: 5e-324 }
-  grains = film.grains(flat(700, 1451), Region { left: 0, top: 0, width: 2, height: 2 })
+  grains =
+    film.grains(flat(700, 1451), Region { left: 0, top: 0, width: 2, height: 2 }, :everywhere)
   expect grains.all(grain => grain.change.green.abs() < 0.001)
 }
 
@@ -271,8 +272,8 @@ test "a gray photo stays gray" {
 }
 
 test "a strength of 0 changes nothing, and nor does grain on black or white" {
-  expect deviation(128, Film { ..usual, strength: 0.0 }) == 0.0
-  expect deviation(each(0, 255), Film { ..usual, strength: 100.0 }) == 0.0
+  expect added_deviation(128, Film { ..usual, strength: 0.0 }) == 0.0
+  expect added_deviation(each(0, 255), Film { ..usual, strength: 100.0 }) == 0.0
 }
 
 test "the seed chooses the pattern" {
@@ -307,7 +308,7 @@ test "with any mask the rules hold, and no pixel moves more than its coverage al
   expect_rules(photo, grainy, film.region_side())
   for y, row in grainy.rows {
     for x, pixel in row {
-      coverage = color.of(painting.rows[y][x]).luminance() / F64(white)
+      coverage = color.of(painting.rows[y][x]).brightness_in_levels() / F64(white)
       limit = (3.25 * coverage * asked_deviation(photo, film, x, y) + 1e-6).round()
       for channel, was in photo.rows[y][x] {
         expect (F64(pixel[channel]) - F64(was)).abs() <= limit

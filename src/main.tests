@@ -85,10 +85,13 @@ test "an option that's out of range is refused by name" with scenarios {
   })
 }
 
-test "a size that isn't a number is told what a size can be" with scenarios {
+test "a size that's too small, isn't a number or is missing is told what a size can be"
+    with scenarios {
   with_tool(() => {
-    expect run_command("in.ppm -o out.ppm --size {each("2,5", "nan")}")
+    expect run_command("in.ppm -o out.ppm --size {each("0.5", "2,5", "nan")}")
       == refusal(2, "--size: has to be a number of pixels, 1 or more (see --help)")
+    expect run_command("in.ppm -o out.ppm --size --seed 1")
+      == refusal(2, "--size needs a value after it: a number of pixels, 1 or more (see --help)")
   })
 }
 

@@ -21,7 +21,8 @@ pub fn Mask.coverage(self, x: Int, y: Int) -> F64 {
   match self {
     :everywhere => 1.0
     :painted(painting) => {
-      F64(color.brightness(painting.rows[y][x])) / F64(color.parts_per_level * painting.max_value)
+      F64(color.brightness_in_parts(painting.rows[y][x]))
+        / F64(color.parts_per_level * painting.max_value)
     }
   }
 }

@@ -51,14 +51,14 @@ pub fn read() -> Options {
   cli.read<Options>("film-grain") catch e { fail reworded(e) }
 }
 
-// The library's own words suggest values that no size can have: 0.5, 1e-8, or one with a dash.
+// Says what a size can be. The library's own words suggest values that no size can have: 0.5, 1e-8,
+// or one with a dash.
 fn reworded(take refusal: cli.Error) -> cli.Error {
   if "{refusal.name}" != "--size" { return refusal }
+  wanted: LogLine = "a number of pixels, 1 or more"
   match refusal.reason {
-    :bad_float => cli.invalid("film-grain", "--size: has to be a number of pixels, 1 or more")
-    :value_starts_with_dash => {
-      cli.invalid("film-grain", "--size needs a value after it: a number of pixels, 1 or more")
-    }
+    :invalid | :bad_float => cli.invalid("film-grain", "--size: has to be {wanted}")
+    :value_starts_with_dash => cli.invalid("film-grain", "--size needs a value after it: {wanted}")
     else => refusal
   }
 }

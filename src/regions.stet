@@ -82,14 +82,13 @@ pub fn Region.levels(self, photo: Image, channel: Channel) -> List<u16> {
   List.filled_by(@width * @height, i => photo.rows[@top + i / @width][@left + i % @width][channel])
 }
 
-// In levels.
-pub fn Region.mean_brightness(self, photo: Image) -> F64 {
+pub fn Region.mean_brightness_in_levels(self, photo: Image) -> F64 {
   var total = color.gray(0.0)
   for row in photo.rows[@top..@top + @height] {
     for pixel in row[@left..@left + @width] { total += color.of(pixel) }
   }
 
-  total.luminance() / F64(@width * @height)
+  total.brightness_in_levels() / F64(@width * @height)
 }
 
 // The largest change in any region's mean brightness, in the levels of `after`.
@@ -101,7 +100,8 @@ pub fn largest_shift(before: Image, after: Image, side: Side) -> F64 {
   for row in 0..rows(before, side) {
     for column in 0..columns(before, side) {
       region = at(before, side, column, row)
-      shift = region.mean_brightness(after) - region.mean_brightness(before) * scale
+      shift =
+        region.mean_brightness_in_levels(after) - region.mean_brightness_in_levels(before) * scale
       largest = max(largest, shift.abs())
     }
   }

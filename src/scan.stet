@@ -87,7 +87,7 @@ fn square_at(scan: Image, left: Int, top: Int) -> Square? {
   pixels: List<Pixel> = scan.rows[top..top + side].flat_map(row => row[left..left + side])
   if pixels.any(pixel => pixel.any(level => level == 0 or level == scan.max_value)) { return none }
 
-  brightness = pixels.map(color.brightness)
+  brightness = pixels.map(color.brightness_in_parts)
   residue = without_plane(brightness)
   variance = residue.sum(value => value * value) / F64(area)
   Square {

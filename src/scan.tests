@@ -211,7 +211,7 @@ fn plain_deviations(scan: Image) -> List<F64> {
       continue
     }
 
-    brightness = pixels.map(pixel => color.of(pixel).luminance() / full)
+    brightness = pixels.map(pixel => color.of(pixel).brightness_in_levels() / full)
     mean = brightness.sum() / 1024.0
     range = if mean < 1.0 / 3.0 - 1e-13 { 0 } else if mean > 2.0 / 3.0 + 1e-13 { 2 } else { 1 }
     ranges[range].push(100.0 * plain_deviation(brightness))
