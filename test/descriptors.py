@@ -3,13 +3,13 @@
 # survive. The run is refused, unless the descriptor leads to standard output or standard error.
 import itertools
 import os
-import subprocess
+
+from support import read, run, write
 
 OLD = b"earlier photos\n"
 PHOTO = b"P3\n1 1\n255\n1 2 3\n"
 
-with open("in.ppm", "wb") as file:
-    file.write(PHOTO)
+write("in.ppm", PHOTO)
 os.symlink("/dev/fd", "descriptors")
 os.symlink("/dev/fd/7", "link-to-7")
 os.symlink("/dev/stdin", "link-to-stdin")
@@ -17,20 +17,12 @@ os.symlink("all.ppm", "link-to-all")
 os.makedirs("dev/fd")
 
 
-# Returns the exit code, and what all.ppm holds afterward.
-def run(out, redirections, old=OLD):
-    with open("all.ppm", "wb") as file:
-        file.write(old)
-    command = f'exec "$PROGRAM" in.ppm -o {out} {redirections}'
-    ended = subprocess.run(["sh", "-c", command], capture_output=True)
-    assert ended.returncode == 0 or ended.stdout == b"", command
-    with open("all.ppm", "rb") as file:
-        return ended.returncode, file.read()
-
-
-def expect(wanted, *case):
-    got = run(*case)
-    assert got == wanted, f"{case}: got {got}"
+# `wanted` is what all.ppm has to hold afterward.
+def check(out, redirections, exit_code, wanted, old=OLD):
+    write("all.ppm", old)
+    ended = run("in.ppm", "-o", out, redirections=redirections, exit_code=exit_code)
+    assert read("all.ppm") == wanted, f"-o {out} {redirections}: {read('all.ppm')}"
+    return ended
 
 
 FOLDERS = ["/dev/fd", "//dev//fd/", "/./dev/./fd/.", "/dev/shm/../fd", os.path.relpath("/dev/fd")]
@@ -40,14 +32,18 @@ NAMES += [("/dev/stdin", 0), ("/dev/.//stdin", 0), ("link-to-stdin", 0), ("link-
 
 for (name, number), mode in itertools.product(NAMES, [">>", "<", "<>"]):
     for old in [OLD, b""]:
-        expect((2, old), name, f"{number}{mode} all.ppm", old)
-    expect((2, OLD), name, f"{number}{mode} /dev/null")
+        check(name, f"{number}{mode} all.ppm", 2, old, old)
+    check(name, f"{number}{mode} /dev/null", 2, OLD)
+
+# The refusal says why, and comes before anything is read.
+assert b"open descriptor" in check("/dev/fd/3", "3>> all.ppm", 2, OLD).stderr
+assert b"open descriptor" in run("missing.ppm", "-o", "/dev/stdin", input=PHOTO, exit_code=2).stderr
 
 for (name, number), stream in itertools.product([("/dev/fd/3", 3), ("/dev/stdin", 0)], [1, 2]):
-    expect((0, OLD + PHOTO), name, f"{stream}>> all.ppm {number}>&{stream}")
+    check(name, f"{stream}>> all.ppm {number}>&{stream}", 0, OLD + PHOTO)
 
 # A file that's named as itself is saved, even if it's also open.
 for name in ["all.ppm", "link-to-all"]:
-    expect((0, PHOTO), name, "3>> all.ppm < all.ppm")
+    check(name, "3>> all.ppm < all.ppm", 0, PHOTO)
 for name in ["/dev/null", "dev/fd/3", "dev/stdin"]:
-    expect((0, OLD), name, "3>> all.ppm < /dev/null")
+    check(name, "3>> all.ppm < /dev/null", 0, OLD)

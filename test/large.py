@@ -1,31 +1,24 @@
 #!/usr/bin/env python3
 # Runs the built program on a 24-megapixel photo, and checks the saved bytes against the rules.
-import os
 import random
-import subprocess
+
+from support import SHIFT, read, run, write
 
 WIDTH, HEIGHT, SIDE = 6001, 4003, 16
 HEADER = b"P6\n%d %d\n255\n" % (WIDTH, HEIGHT)
 STRIDE = 3 * WIDTH
-SHIFT = "largest shift in a region's mean: 0.000 levels (16x16 regions)\n"
 
 # Each row starts one pixel further into the same random bytes.
 pool = random.Random(1).randbytes(STRIDE + 3 * HEIGHT)
 before = b"".join(pool[3 * y : 3 * y + STRIDE] for y in range(HEIGHT))
 
 
-def write(name, levels):
-    with open(name, "wb") as file:
-        file.write(HEADER + levels)
-
-
 # Returns what's printed, and the saved levels.
-def run(*options, header=HEADER):
-    command = [os.environ["PROGRAM"], "in.ppm", "-o", "out.ppm", *options]
-    printed = subprocess.run(command, check=True, stdout=subprocess.PIPE, text=True).stdout
-    with open("out.ppm", "rb") as file:
-        assert file.read(len(header)) == header
-        return printed, file.read()
+def add_grain(*options, header=HEADER):
+    printed = run("in.ppm", "-o", "out.ppm", *options).stdout
+    saved = read("out.ppm")
+    assert saved.startswith(header)
+    return printed, saved[len(header) :]
 
 
 def mask_of_maximums(levels):
@@ -47,8 +40,8 @@ def check_rules(after):
                 assert sum(old[channel::3]) == sum(new[channel::3]), (left // 3, top, channel)
 
 
-write("in.ppm", before)
-printed, after = run("--strength", "30")
+write("in.ppm", HEADER + before)
+printed, after = add_grain("--strength", "30")
 assert printed == SHIFT, printed
 check_rules(after)
 
@@ -56,23 +49,25 @@ check_rules(after)
 # of 118 and 138.
 edges = [3 * (1000 + y) for y in range(HEIGHT)]
 fade = bytes(level for level in range(256) for _ in range(3))
-write("mask.ppm", b"".join((bytes(edge) + fade).ljust(STRIDE, b"\xff") for edge in edges))
-write("scan.ppm", (bytes([118] * 3 + [138] * 3) * (WIDTH * HEIGHT))[: len(before)])
+mask = b"".join((bytes(edge) + fade).ljust(STRIDE, b"\xff") for edge in edges)
+write("mask.ppm", HEADER + mask)
+write("scan.ppm", HEADER + (bytes([118] * 3 + [138] * 3) * (WIDTH * HEIGHT))[: len(before)])
 
 SETTINGS = "--size 1.0 --strength 3.92 --curve 100,100,100"
-printed, after = run("--mask", "mask.ppm", "--match", "scan.ppm")
-assert printed == f"matched: {SETTINGS}\n{SHIFT}", printed
+MATCHED = f"matched: {SETTINGS}".encode()
+printed, after = add_grain("--mask", "mask.ppm", "--match", "scan.ppm")
+assert printed == MATCHED + b"\n" + SHIFT, printed
 check_rules(after)
 for y, edge in enumerate(edges):
     black = slice(y * STRIDE, y * STRIDE + edge)
     assert after[black] == before[black], f"row {y} changed where the mask is black"
 
-assert run("--mask", "mask.ppm", *SETTINGS.split()) == (SHIFT, after)
+assert add_grain("--mask", "mask.ppm", *SETTINGS.split()) == (SHIFT, after)
 
 # At a maximum value of 100, the same run gives the same settings, and those levels converted. 254
 # would round to 100, so it's held at 99.
 options = ["--mask", "mask.ppm", "--match", "scan.ppm", "--max-value", "100"]
-printed, converted = run(*options, header=b"P6\n%d %d\n100\n" % (WIDTH, HEIGHT))
+printed, converted = add_grain(*options, header=b"P6\n%d %d\n100\n" % (WIDTH, HEIGHT))
 assert converted == after.translate(bytes([round(at / 2.55) for at in range(254)] + [99, 100]))
 matched, shift = printed.splitlines()
-assert matched == f"matched: {SETTINGS}" and 0 < float(shift.split()[6]) < 1, printed
+assert matched == MATCHED and 0 < float(shift.split()[6]) < 1, printed

@@ -4,8 +4,9 @@
 import itertools
 import os
 import random
-import subprocess
 import threading
+
+from support import checkerboard, read, run, write
 
 
 def picture(seed):
@@ -13,17 +14,10 @@ def picture(seed):
     return b"P6 32 32 255\n" + bytes(rng.randrange(100, 110 + 20 * seed) for _ in range(3072))
 
 
-def write(name, contents):
-    with open(name, "wb") as file:
-        file.write(contents)
-
-
-def run(photo, mask, scan, stdin=b""):
-    command = [os.environ["PROGRAM"], photo, "-o", "new.ppm", "--mask", mask, "--match", scan]
-    ended = subprocess.run(command, input=stdin, capture_output=True, timeout=60)
-    assert ended.returncode == 0, f"{command[1:]}: {ended.stderr}"
-    with open("new.ppm", "rb") as file:
-        return ended.stdout, ended.stderr, file.read()
+# Returns what's printed on each stream, and the new photo. A pipe that's read twice would hang.
+def outcome(photo, mask, scan, stdin=b""):
+    ended = run(photo, "-o", "new.ppm", "--mask", mask, "--match", scan, input=stdin, timeout=60)
+    return ended.stdout, ended.stderr, read("new.ppm")
 
 
 FILES = ["photo.ppm", "mask.ppm", "scan.ppm"]
@@ -41,8 +35,17 @@ for choices in itertools.product([None, 0, 1], repeat=3):
     def inputs(*names):
         return [file if choice is None else names[choice] for file, choice in zip(FILES, choices)]
 
-    wanted = run(*inputs("shared.ppm", "shared.ppm"))
-    assert run(*inputs("/dev/stdin", "/dev/fd/0"), stdin=SHARED) == wanted, choices
+    wanted = outcome(*inputs("shared.ppm", "shared.ppm"))
+    assert outcome(*inputs("/dev/stdin", "/dev/fd/0"), stdin=SHARED) == wanted, choices
 
     threading.Thread(target=write, args=("pipe", SHARED), daemon=True).start()
-    assert run(*inputs("pipe", "link")) == wanted, choices
+    assert outcome(*inputs("pipe", "link")) == wanted, choices
+
+# With no scan, a photo from a pipe can be its own mask.
+run("/dev/stdin", "-o", "new.ppm", "--mask", "/dev/stdin", input=b"P3 1 1 255 1 2 3")
+assert read("new.ppm") == b"P3\n1 1\n255\n1 2 3\n"
+
+# What's measured is the picture that the mask and the scan share, and not the photo.
+write("gray.ppm", b"P3 32 32 9\n" + b"4 4 4\n" * 1024)
+printed, _, _ = outcome("gray.ppm", "/dev/stdin", "/dev/stdin", stdin=checkerboard(3, plain=True))
+assert b"matched: --size 1.0 --strength 3.00 --curve 100,100,100" in printed, printed

@@ -1,5 +1,6 @@
 #!/bin/sh
-# Tests the output and exit codes of the built program, $PROGRAM. It runs in an empty folder.
+# Tests a plain run of the built program, $PROGRAM, its help, and that a link to an input counts as
+# that file. It runs in an empty folder.
 set -eu
 
 # Runs a command, saves what it prints in the files out and err, and checks its exit code.
@@ -49,32 +50,6 @@ for other_name in other-link other-hard-link; do
   expect_text err 'names the scan'
 done
 cmp in other
-
-printf 'earlier photos' > all
-expect_exit 2 "$PROGRAM" in -o /dev/fd/3 3>> all
-expect_text err 'open descriptor'
-[ "$(cat all)" = 'earlier photos' ]
-
-# That's refused before anything is read.
-cat in | expect_exit 2 "$PROGRAM" missing -o /dev/stdin
-expect_text err 'open descriptor'
-
-# A photo from a pipe can be its own mask.
-cat in | expect_exit 0 "$PROGRAM" /dev/stdin -o piped --mask /dev/stdin
-cmp new piped
-
-# One pipe can be both the mask and the scan.
-checkers() {
-  echo 'P3 32 32 100'
-  for _ in $(seq 16); do
-    for _ in $(seq 16); do echo '53 53 53 47 47 47'; done
-    for _ in $(seq 16); do echo '47 47 47 53 53 53'; done
-  done
-}
-
-{ echo 'P3 32 32 9'; yes '4 4 4' | head -n 1024; } > gray
-checkers | expect_exit 0 "$PROGRAM" gray -o piped --mask /dev/stdin --match /dev/stdin
-expect_text out 'matched: --size 1.0 --strength 3.00 --curve 100,100,100'
 
 expect_exit 2 "$PROGRAM" missing -o new
 expect_text err 'no such file or folder'

@@ -3,11 +3,10 @@
 # exactly the photo, and the summary has to be printed once, if a stream leads anywhere else.
 import itertools
 import os
-import subprocess
+
+from support import SHIFT, checkerboard, read, run, write
 
 MATCHED = b"matched: --size 1.0 --strength 2.00 --curve 100,100,100\n"
-SHIFT = b"largest shift in a region's mean: 0.000 levels (16x16 regions)\n"
-COMMAND = [os.environ["PROGRAM"], "in.ppm", "-o"]
 
 
 class File:
@@ -17,8 +16,7 @@ class File:
 
     def received(self):
         os.close(self.descriptor)
-        with open(self.name, "rb") as file:
-            return file.read()
+        return read(self.name)
 
 
 class Pipe:
@@ -27,21 +25,16 @@ class Pipe:
 
     def received(self):
         os.close(self.descriptor)
-        with open(self.reading_end, "rb") as pipe:
-            return pipe.read()
+        return read(self.reading_end)
 
 
-with open("in.ppm", "wb") as file:
-    file.write(b"P6 4 4 255\n" + bytes([128]) * 48)
-with open("scan.ppm", "wb") as file:
-    checkers = (48 + 4 * ((x + y) % 2) for y in range(32) for x in range(32) for _ in range(3))
-    file.write(b"P6 32 32 100\n" + bytes(checkers))
+write("in.ppm", b"P6 4 4 255\n" + bytes([128]) * 48)
+write("scan.ppm", checkerboard(2))
 
 
 def check(options, summary):
-    subprocess.run(COMMAND + ["photo.ppm"] + options, check=True, stdout=subprocess.DEVNULL)
-    with open("photo.ppm", "rb") as file:
-        photo = file.read()
+    run("in.ppm", "-o", "photo.ppm", *options)
+    photo = read("photo.ppm")
 
     # Each way to name an output, and where it leads. The two streams go to the places a and b.
     for kind, stdout, stderr in itertools.product([File, Pipe], "ab", "ab"):
@@ -50,12 +43,8 @@ def check(options, summary):
             names |= {"a": "a", "b": "b"}
         for name, out in names.items():
             places = {place: kind(place) for place in "ab"}
-            subprocess.run(
-                COMMAND + [name] + options,
-                check=True,
-                stdout=places[stdout].descriptor,
-                stderr=places[stderr].descriptor,
-            )
+            streams = {"stdout": places[stdout].descriptor, "stderr": places[stderr].descriptor}
+            run("in.ppm", "-o", name, *options, **streams)
             received = {place: places[place].received() for place in "ab"}
             wanted = {place: summary if place in (stdout, stderr) else b"" for place in "ab"}
             wanted[out] = photo

@@ -1,13 +1,14 @@
 #!/usr/bin/env python3
-# Gives the program a file as the photo, the mask and the scan, under odd names and by every route.
-# No run may change it, and a run that's refused may change nothing at all.
+# Gives the program the hidden file of an unfinished save, and files with names like it, as the
+# photo, the mask and the scan, by every route. Only the hidden file is refused. No run may change
+# its input, and a run that's refused may change nothing at all.
 import itertools
 import os
-import subprocess
 import tempfile
 
-CHECKERS = (48 + 4 * ((x + y) % 2) for y in range(32) for x in range(32) for _ in range(3))
-PHOTO = b"P6 32 32 100\n" + bytes(CHECKERS)
+from support import checkerboard, read, run, write
+
+PHOTO = checkerboard(2)
 
 # A save uses the second of these if the first is taken.
 HIDDEN = [
@@ -28,35 +29,27 @@ ROLES = [[], ["plain.ppm", "--mask"], ["plain.ppm", "--match"]]
 
 
 def files():
-    found = {}
-    for name in os.listdir():
-        if not os.path.islink(name):
-            with open(name, "rb") as file:
-                found[name] = file.read()
-    return found
+    return {name: read(name) for name in os.listdir() if not os.path.islink(name)}
 
 
 def check(name, contents, role, route, out):
-    for each_name, each_contents in [(name, contents), ("plain.ppm", PHOTO)]:
-        with open(each_name, "wb") as file:
-            file.write(each_contents)
+    write(name, contents)
+    write("plain.ppm", PHOTO)
     os.symlink(name, "link")
     os.symlink("link", "link-to-link")
     os.symlink(".", "here")
     os.symlink("out.ppm", "link-to-out")
 
     before = files()
-    command = [os.environ["PROGRAM"], *role, route, "-o", out]
     with open(name, "rb") as stdin:
-        run = subprocess.run(command, stdin=stdin, capture_output=True)
+        ended = run(*role, route, "-o", out, stdin=stdin, exit_code=2 if name in HIDDEN else 0)
 
-    case = f"{name!r} as {command[1:]}: {run.returncode} {run.stderr}"
+    case = f"{name!r} as {ended.args[1:]}: {ended.stderr}"
     assert files().get(name) == contents, f"the input was lost: {case}"
     if name in HIDDEN:
-        assert (run.returncode, run.stdout) == (2, b"") and b"rename" in run.stderr, case
-        assert files() == before, case
+        assert b"rename" in ended.stderr and files() == before, case
     else:
-        assert run.returncode == 0 and "out.ppm" in files(), case
+        assert "out.ppm" in files(), case
 
 
 def cases():
