@@ -10,12 +10,29 @@ import ./samples
 
 const flat_gray = "P3\n18 18\n255\n" + "128 128 128 128 128 128 128 128 128\n".repeat(108)
 
+const small_photo =
+  "P3\n3 2\n255\n120 110 100 130 120 110 140 130 120\n90 90 90 128 128 128 200 190 180\n"
+
+const feathered_mask =
+  "P3\n3 2\n65535\n0 0 0 32768 32768 32768 65535 65535 65535\n0 0 0 65535 0 0 65535 65535 65535\n"
+
+const hidden_name = ".out.ppm.b88b573d3106ee02.saving~"
+
 fn with_tool(scene: fn()) {
   scenarios.run(main, autostart: false, files: [("in.ppm", flat_gray.bytes)], scene)
 }
 
-fn refusal(exit_code: u8, message: Str) -> CommandResult {
-  CommandResult { exit_code, stderr: "film-grain: {message}\n" }
+fn with_scan(scene: fn()) {
+  with_tool(() => {
+    write_file("photo.ppm", small_photo)
+    write_file("mask.ppm", feathered_mask)
+    write_file("scan.ppm", ppm.encode(:raw, samples.checkered(125, [(38, 2), (70, 5), (100, 1)])))
+    scene()
+  })
+}
+
+fn saved_photo(path: Str) -> Image {
+  ppm.decode(read_file_bytes(path) else panic("nothing was saved")).image
 }
 
 fn success(side: Int) -> CommandResult {
@@ -23,6 +40,20 @@ fn success(side: Int) -> CommandResult {
     stdout: "largest shift in a region's mean: 0.000 levels ({side}x{side} regions)\n",
   }
 }
+
+fn matched(settings: Str, side: Int) -> CommandResult {
+  CommandResult { stdout: "matched: {settings}\n{success(side).stdout}" }
+}
+
+fn refusal(exit_code: u8, message: Str) -> CommandResult {
+  CommandResult { exit_code, stderr: "film-grain: {message}\n" }
+}
+
+fn rename_first(name: Str) -> CommandResult {
+  refusal(2, "{name}: it's the hidden file of an unfinished save, so rename that file first")
+}
+
+// ## Adding grain
 
 test "adds grain, and prints the largest shift" with scenarios {
   with_tool(() => {
@@ -63,100 +94,47 @@ test "the defaults are those in README.md" with scenarios {
   })
 }
 
-test "an option that's out of range is refused by name" with scenarios {
-  (option, value) = each(
-    ("--size", "0.5"),
-    ("--size", "inf"),
-    ("--strength", "-1"),
-    ("--strength", "101"),
-    ("--strength", "NaN"),
-    ("--curve", "1,2"),
-    ("--seed", "-1"),
-    ("--max-value", "0"),
-    ("--max-value", "65536"),
-    ("--max-value", "-1"),
-    ("--max-value", "255.5"),
-    ("--max-value", "many"),
+const nine_tones = "P3\n3 3\n65535\n9000 8000 7000 20000 18000 16000 32768 32768 32768\n"
+  + "40000 36000 30000 52000 50000 48000 65000 64000 63000\n"
+  + "0 0 0 30000 20000 10000 65535 65535 65535\n"
+
+// The owner's seeds have to keep their patterns, so these levels may never change.
+test "a seed keeps its exact pattern" with scenarios {
+  (options, wanted) = each(
+    (
+      "",
+      "P3\n3 3\n65535\n6413 5363 4315 19687 17598 15512 33743 33693 33646\n"
+        + "39543 35453 29367 50106 47944 45790 65295 64826 64332\n"
+        + "0 0 0 33981 23891 13806 65535 65535 65535\n",
+    ),
+    (
+      " --size 1.5 --strength 9 --curve 100,70,20 --seed 7 --mask mask.ppm",
+      "P3\n3 3\n65535\n9000 8000 7000 18422 16442 14454 35128 35149 35163\n"
+        + "40965 37004 31028 52142 50210 48254 64910 63748 62590\n"
+        + "0 0 0 28201 18215 8279 65535 65535 65535\n",
+    ),
   )
   with_tool(() => {
-    outcome = run_command("in.ppm -o out.ppm {option} {value}")
-    expect outcome.exit_code == 2 and outcome.stderr.contains(option)
-    expect read_file("out.ppm") is none
+    write_file("photo.ppm", nine_tones)
+    write_file("mask.ppm", "P3\n3 3\n4\n0 0 0 2 2 2 4 4 4\n4 4 4 4 4 4 4 4 4\n4 4 4 4 1 0 4 4 4\n")
+    expect run_command("photo.ppm -o out.ppm{options}").exit_code == 0
+    expect read_file("out.ppm") == wanted
   })
 }
 
-test "a size that's too small, isn't a number or is missing is told what a size can be"
-    with scenarios {
+test "comments aren't copied to the new file" with scenarios {
   with_tool(() => {
-    expect run_command("in.ppm -o out.ppm --size {each("0.5", "2,5", "nan")}")
-      == refusal(2, "--size: has to be a number of pixels, 1 or more (see --help)")
-    expect run_command("in.ppm -o out.ppm --size --seed 1")
-      == refusal(2, "--size needs a value after it: a number of pixels, 1 or more (see --help)")
-  })
-}
-
-test "every size is either used, or refused with \"1 or more\"" with scenarios {
-  joiner = each(" ", "=")
-  with_tool(() => {
-    write_file("photo.ppm", small_photo)
-    for sign in ["", "-", "+"] {
-      for start in ["0", "1", "2", ".", "inf", "nan", "x"] {
-        for end in ["", ".5", ",5", "e-8", "e999", "px"] {
-          size = "{sign}{start}{end}"
-          outcome = run_command("photo.ppm -o out.ppm --size{joiner}{size}")
-          if size.to_float() is some(pixels) and pixels >= 1.0 {
-            expect outcome.exit_code == 0
-          } else {
-            expect outcome.exit_code == 2 and outcome.stderr.contains("1 or more")
-          }
-        }
-      }
-    }
-  })
-}
-
-test "a photo that can't be saved is reported, and no shift is printed" with scenarios {
-  with_tool(() => {
-    expect run_command("in.ppm -o no/out.ppm")
-      == refusal(2, "\"no/out.ppm\": no such file or folder")
-  })
-}
-
-test "a photo that's missing or invalid is reported, and nothing is saved" with scenarios {
-  with_tool(() => {
-    write_file("short.ppm", "P3 2 1 255 0 0 0")
-    expect run_command("x -o out.ppm") == refusal(2, "\"x\": no such file or folder")
-    expect run_command("short.ppm -o out.ppm")
-      == refusal(1, "short.ppm: it has too few pixels for its width and height")
-    expect read_file("out.ppm") is none
-  })
-}
-
-test "the original is never overwritten" with scenarios {
-  with_tool(() => {
-    expect run_command("in.ppm -o ./in.ppm") == refusal(2, "--out names the input photo")
-    expect read_file("in.ppm") == flat_gray
-  })
-}
-
-test "whatever fails, the output is the old file or the whole new one" with scenarios {
-  with_tool(() => {
-    write_file("out.ppm", "an earlier result")
-    check_all_or_nothing("in.ppm -o out.ppm")
+    write_file(
+      "photo.ppm",
+      "P3 # a print\n4#wide\n1 65535\n65534 65520 65535 # the border\n"
+        + "65407 65406 0 257 514 771 32896 32896 32896",
+    )
+    expect run_command("photo.ppm -o out.ppm --strength 0 --max-value 255").exit_code == 0
+    expect read_file("out.ppm") == "P3\n4 1\n255\n254 254 255 254 254 0 1 2 3\n128 128 128\n"
   })
 }
 
 // ## --mask
-
-const small_photo =
-  "P3\n3 2\n255\n120 110 100 130 120 110 140 130 120\n90 90 90 128 128 128 200 190 180\n"
-
-const feathered_mask =
-  "P3\n3 2\n65535\n0 0 0 32768 32768 32768 65535 65535 65535\n0 0 0 65535 0 0 65535 65535 65535\n"
-
-fn saved_photo(path: Str) -> Image {
-  ppm.decode(read_file_bytes(path) else panic("nothing was saved")).image
-}
 
 test "only the pixels that the mask covers get grain" with scenarios {
   with_tool(() => {
@@ -208,42 +186,7 @@ test "a mask of another size is refused, with both sizes" with scenarios {
   })
 }
 
-test "a mask or a scan that's missing or invalid is named, and nothing is saved" with scenarios {
-  option = each("--mask", "--match")
-  with_tool(() => {
-    write_file("short.ppm", "P3 2 1 255 0 0 0")
-    expect run_command("in.ppm -o out.ppm {option} x")
-      == refusal(2, "\"x\": no such file or folder")
-    expect run_command("in.ppm -o out.ppm {option} short.ppm")
-      == refusal(1, "short.ppm: it has too few pixels for its width and height")
-    expect read_file("out.ppm") is none
-  })
-}
-
-test "the mask and the scan are never overwritten" with scenarios {
-  (option, what) = each(("--mask", "mask"), ("--match", "scan"))
-  with_tool(() => {
-    write_file("mine.ppm", flat_gray)
-    expect run_command("in.ppm -o ./mine.ppm {option} mine.ppm")
-      == refusal(2, "--out names the {what}")
-    expect read_file("mine.ppm") == flat_gray
-  })
-}
-
 // ## --match
-
-fn matched(settings: Str, side: Int) -> CommandResult {
-  CommandResult { stdout: "matched: {settings}\n{success(side).stdout}" }
-}
-
-fn with_scan(scene: fn()) {
-  with_tool(() => {
-    write_file("photo.ppm", small_photo)
-    write_file("mask.ppm", feathered_mask)
-    write_file("scan.ppm", ppm.encode(:raw, samples.checkered(125, [(38, 2), (70, 5), (100, 1)])))
-    scene()
-  })
-}
 
 test "an option that's given, even at its default, replaces just its own measurement"
     with scenarios {
@@ -409,12 +352,144 @@ test "a scan is matched in its own levels, even if it's the photo" with scenario
   })
 }
 
-// ## Unfinished saves
+// ## Wrong options, and files that can't be used
 
-const hidden_name = ".out.ppm.b88b573d3106ee02.saving~"
+test "an option that's out of range is refused by name" with scenarios {
+  (option, value) = each(
+    ("--size", "0.5"),
+    ("--size", "inf"),
+    ("--strength", "-1"),
+    ("--strength", "101"),
+    ("--strength", "NaN"),
+    ("--curve", "1,2"),
+    ("--seed", "-1"),
+    ("--max-value", "0"),
+    ("--max-value", "65536"),
+    ("--max-value", "-1"),
+    ("--max-value", "255.5"),
+    ("--max-value", "many"),
+  )
+  with_tool(() => {
+    outcome = run_command("in.ppm -o out.ppm {option} {value}")
+    expect outcome.exit_code == 2 and outcome.stderr.contains(option)
+    expect read_file("out.ppm") is none
+  })
+}
 
-fn rename_first(name: Str) -> CommandResult {
-  refusal(2, "{name}: it's the hidden file of an unfinished save, so rename that file first")
+test "a size that's too small, isn't a number or is missing is told what a size can be"
+    with scenarios {
+  with_tool(() => {
+    expect run_command("in.ppm -o out.ppm --size {each("0.5", "2,5", "nan")}")
+      == refusal(2, "--size: has to be a number of pixels, 1 or more (see --help)")
+    expect run_command("in.ppm -o out.ppm --size --seed 1")
+      == refusal(2, "--size needs a value after it: a number of pixels, 1 or more (see --help)")
+  })
+}
+
+test "every size is either used, or refused with \"1 or more\"" with scenarios {
+  joiner = each(" ", "=")
+  with_tool(() => {
+    write_file("photo.ppm", small_photo)
+    for sign in ["", "-", "+"] {
+      for start in ["0", "1", "2", ".", "inf", "nan", "x"] {
+        for end in ["", ".5", ",5", "e-8", "e999", "px"] {
+          size = "{sign}{start}{end}"
+          outcome = run_command("photo.ppm -o out.ppm --size{joiner}{size}")
+          if size.to_float() is some(pixels) and pixels >= 1.0 {
+            expect outcome.exit_code == 0
+          } else {
+            expect outcome.exit_code == 2 and outcome.stderr.contains("1 or more")
+          }
+        }
+      }
+    }
+  })
+}
+
+test "a photo that's missing or invalid is reported, and nothing is saved" with scenarios {
+  with_tool(() => {
+    write_file("short.ppm", "P3 2 1 255 0 0 0")
+    expect run_command("x -o out.ppm") == refusal(2, "\"x\": no such file or folder")
+    expect run_command("short.ppm -o out.ppm")
+      == refusal(1, "short.ppm: it has too few pixels for its width and height")
+    expect read_file("out.ppm") is none
+  })
+}
+
+test "a mask or a scan that's missing or invalid is named, and nothing is saved" with scenarios {
+  option = each("--mask", "--match")
+  with_tool(() => {
+    write_file("short.ppm", "P3 2 1 255 0 0 0")
+    expect run_command("in.ppm -o out.ppm {option} x")
+      == refusal(2, "\"x\": no such file or folder")
+    expect run_command("in.ppm -o out.ppm {option} short.ppm")
+      == refusal(1, "short.ppm: it has too few pixels for its width and height")
+    expect read_file("out.ppm") is none
+  })
+}
+
+test "a photo that can't be saved is reported, and no shift is printed" with scenarios {
+  with_tool(() => {
+    expect run_command("in.ppm -o no/out.ppm")
+      == refusal(2, "\"no/out.ppm\": no such file or folder")
+  })
+}
+
+test "of several reasons to refuse, the first is given, and no file changes" with scenarios {
+  (arguments, wanted) = each(
+    (
+      "in.ppm -o new.ppm --match in.ppm --size 2 --strength 4 --curve 60,100,40",
+      refusal(
+        2,
+        "--match has nothing to measure if --size, --strength and --curve are all given (see --help)",
+      ),
+    ),
+    ("in.ppm -o in.ppm --match {hidden_name}", rename_first(hidden_name)),
+    ("in.ppm -o in.ppm --mask in.ppm", refusal(2, "--out names the input photo")),
+    ("in.ppm -o both.ppm --match both.ppm --mask both.ppm", refusal(2, "--out names the mask")),
+    (
+      "in.ppm -o new.ppm --mask long.ppm",
+      refusal(1, "long.ppm: it has more data than its width and height call for"),
+    ),
+    (
+      "in.ppm -o new.ppm --mask both.ppm --match long.ppm",
+      refusal(1, "both.ppm: the mask is 3x2, but the photo is 18x18"),
+    ),
+  )
+  with_tool(() => {
+    write_file(hidden_name, small_photo)
+    write_file("both.ppm", small_photo)
+    write_file("long.ppm", "P6\n1 1\n255\nabc\n")
+    before = main_host().edit_disk(disk => copy disk.files)
+    expect run_command(arguments) == wanted
+    expect main_host().edit_disk(disk => disk.files == before)
+  })
+}
+
+// ## No file is lost
+
+test "the original is never overwritten" with scenarios {
+  with_tool(() => {
+    expect run_command("in.ppm -o ./in.ppm") == refusal(2, "--out names the input photo")
+    expect read_file("in.ppm") == flat_gray
+  })
+}
+
+test "the mask and the scan are never overwritten" with scenarios {
+  (option, what) = each(("--mask", "mask"), ("--match", "scan"))
+  with_tool(() => {
+    write_file("mine.ppm", flat_gray)
+    expect run_command("in.ppm -o ./mine.ppm {option} mine.ppm")
+      == refusal(2, "--out names the {what}")
+    expect read_file("mine.ppm") == flat_gray
+  })
+}
+
+test "whatever fails, the output is the old file or the whole new one" with scenarios {
+  with_tool(() => {
+    write_file("out.ppm", "an earlier result")
+    check_all_or_nothing("in.ppm -o out.ppm")
+  })
 }
 
 test "the hidden file of an unfinished save is refused, and kept" with scenarios {
@@ -447,78 +522,5 @@ test "whatever a save leaves behind is refused as an input, and kept" with scena
     }
 
     expect left_behind > 0
-  })
-}
-
-// ## Exact answers
-
-const nine_tones = "P3\n3 3\n65535\n9000 8000 7000 20000 18000 16000 32768 32768 32768\n"
-  + "40000 36000 30000 52000 50000 48000 65000 64000 63000\n"
-  + "0 0 0 30000 20000 10000 65535 65535 65535\n"
-
-// The owner's seeds have to keep their patterns, so these levels may never change.
-test "a seed keeps its exact pattern" with scenarios {
-  (options, wanted) = each(
-    (
-      "",
-      "P3\n3 3\n65535\n6413 5363 4315 19687 17598 15512 33743 33693 33646\n"
-        + "39543 35453 29367 50106 47944 45790 65295 64826 64332\n"
-        + "0 0 0 33981 23891 13806 65535 65535 65535\n",
-    ),
-    (
-      " --size 1.5 --strength 9 --curve 100,70,20 --seed 7 --mask mask.ppm",
-      "P3\n3 3\n65535\n9000 8000 7000 18422 16442 14454 35128 35149 35163\n"
-        + "40965 37004 31028 52142 50210 48254 64910 63748 62590\n"
-        + "0 0 0 28201 18215 8279 65535 65535 65535\n",
-    ),
-  )
-  with_tool(() => {
-    write_file("photo.ppm", nine_tones)
-    write_file("mask.ppm", "P3\n3 3\n4\n0 0 0 2 2 2 4 4 4\n4 4 4 4 4 4 4 4 4\n4 4 4 4 1 0 4 4 4\n")
-    expect run_command("photo.ppm -o out.ppm{options}").exit_code == 0
-    expect read_file("out.ppm") == wanted
-  })
-}
-
-test "comments aren't copied to the new file" with scenarios {
-  with_tool(() => {
-    write_file(
-      "photo.ppm",
-      "P3 # a print\n4#wide\n1 65535\n65534 65520 65535 # the border\n"
-        + "65407 65406 0 257 514 771 32896 32896 32896",
-    )
-    expect run_command("photo.ppm -o out.ppm --strength 0 --max-value 255").exit_code == 0
-    expect read_file("out.ppm") == "P3\n4 1\n255\n254 254 255 254 254 0 1 2 3\n128 128 128\n"
-  })
-}
-
-test "of several reasons to refuse, the first is given, and no file changes" with scenarios {
-  (arguments, wanted) = each(
-    (
-      "in.ppm -o new.ppm --match in.ppm --size 2 --strength 4 --curve 60,100,40",
-      refusal(
-        2,
-        "--match has nothing to measure if --size, --strength and --curve are all given (see --help)",
-      ),
-    ),
-    ("in.ppm -o in.ppm --match {hidden_name}", rename_first(hidden_name)),
-    ("in.ppm -o in.ppm --mask in.ppm", refusal(2, "--out names the input photo")),
-    ("in.ppm -o both.ppm --match both.ppm --mask both.ppm", refusal(2, "--out names the mask")),
-    (
-      "in.ppm -o new.ppm --mask long.ppm",
-      refusal(1, "long.ppm: it has more data than its width and height call for"),
-    ),
-    (
-      "in.ppm -o new.ppm --mask both.ppm --match long.ppm",
-      refusal(1, "both.ppm: the mask is 3x2, but the photo is 18x18"),
-    ),
-  )
-  with_tool(() => {
-    write_file(hidden_name, small_photo)
-    write_file("both.ppm", small_photo)
-    write_file("long.ppm", "P6\n1 1\n255\nabc\n")
-    before = main_host().edit_disk(disk => copy disk.files)
-    expect run_command(arguments) == wanted
-    expect main_host().edit_disk(disk => disk.files == before)
   })
 }

@@ -175,7 +175,7 @@ test "a size that's exactly halfway goes up, between any two colors" (seed: u64)
   expect measure(plaid).size == 1.2
 }
 
-// ## A plain model, from the ticket's words
+// ## A plain model, from README.md's steps
 
 // Fits the plane by improving one of its terms at a time, until it settles.
 fn plain_deviation(brightness: [F64]) -> F64 {
