@@ -18,18 +18,20 @@ const feathered_mask =
 
 const hidden_name = ".out.ppm.b88b573d3106ee02.saving~"
 
+// Every test starts with these files.
 fn with_tool(scene: fn()) {
-  scenarios.run(main, autostart: false, files: [("in.ppm", flat_gray.bytes)], scene)
-}
-
-fn with_scan(scene: fn()) {
-  with_tool(() => {
-    write_file("photo.ppm", small_photo)
-    write_file("mask.ppm", feathered_mask)
-    write_file("scan.ppm", ppm.encode(:raw, samples.checkered(125, [(38, 2), (70, 5), (100, 1)])))
+  scenarios.run(main, autostart: false, files: [("in.ppm", flat_gray.bytes)], () => {
+    write_file("small.ppm", small_photo)
+    write_file("feathered.ppm", feathered_mask)
+    write_file("short.ppm", "P3 2 1 255 0 0 0")
+    write_raw("checkers.ppm", samples.checkered(125, [(38, 2), (70, 5), (100, 1)]))
     scene()
   })
 }
+
+fn write_raw(path: Str, photo: Image) { write_file(path, ppm.encode(:raw, photo)) }
+
+fn all_files() -> Map<Text, List<u8>> { main_host().edit_disk(disk => copy disk.files) }
 
 fn saved_photo(path: Str) -> Image {
   ppm.decode(read_file_bytes(path) else panic("nothing was saved")).image
@@ -51,6 +53,13 @@ fn refusal(exit_code: u8, message: Str) -> CommandResult {
 
 fn rename_first(name: Str) -> CommandResult {
   refusal(2, "{name}: it's the hidden file of an unfinished save, so rename that file first")
+}
+
+// The run has to end this way, and leave every file as it was.
+fn expect_refused(arguments: Str, wanted: CommandResult) {
+  before = all_files()
+  expect run_command(arguments) == wanted
+  expect all_files() == before
 }
 
 // ## Adding grain
@@ -76,7 +85,7 @@ test "every option reaches the grain, and a raw photo stays raw" with scenarios 
   }
 
   with_tool(() => {
-    write_file("raw.ppm", ppm.encode(:raw, photo))
+    write_raw("raw.ppm", photo)
     expect run_command("raw.ppm -o out.ppm --size 3 --strength 12.5 --curve 10,50,90 --seed 7")
       == success(24)
     expect read_file_bytes("out.ppm") == ppm.encode(:raw, grain.add(photo, film))
@@ -86,7 +95,7 @@ test "every option reaches the grain, and a raw photo stays raw" with scenarios 
 test "the defaults are those in README.md" with scenarios {
   ramp = samples.painted(32, 8, 65535, (x, _) => [u16(2000 * x); 3])
   with_tool(() => {
-    write_file("ramp.ppm", ppm.encode(:raw, ramp))
+    write_raw("ramp.ppm", ramp)
     expect run_command("ramp.ppm -o default.ppm") == success(16)
     expect run_command("ramp.ppm -o named.ppm --size 2 --strength 4 --curve 60,100,40 --seed 0")
       == success(16)
@@ -138,10 +147,8 @@ test "comments aren't copied to the new file" with scenarios {
 
 test "only the pixels that the mask covers get grain" with scenarios {
   with_tool(() => {
-    write_file("photo.ppm", small_photo)
-    write_file("mask.ppm", feathered_mask)
-    expect run_command("photo.ppm -o done.ppm --mask mask.ppm --size 3") == success(24)
-    (before, after) = (saved_photo("photo.ppm"), saved_photo("done.ppm"))
+    expect run_command("small.ppm -o done.ppm --mask feathered.ppm --size 3") == success(24)
+    (before, after) = (saved_photo("small.ppm"), saved_photo("done.ppm"))
     expect after.rows.map(row => row[0]) == before.rows.map(row => row[0])
     expect after.rows != before.rows
   })
@@ -149,9 +156,8 @@ test "only the pixels that the mask covers get grain" with scenarios {
 
 test "a mask that covers one pixel changes nothing" with scenarios {
   with_tool(() => {
-    write_file("photo.ppm", small_photo)
     write_file("mask.ppm", "P3\n3 2\n1\n0 0 0 0 0 0 0 0 0\n0 0 0 1 1 1 0 0 0\n")
-    expect run_command("photo.ppm -o done.ppm --mask mask.ppm --strength 15") == success(16)
+    expect run_command("small.ppm -o done.ppm --mask mask.ppm --strength 15") == success(16)
     expect read_file("done.ppm") == small_photo
   })
 }
@@ -178,11 +184,11 @@ test "the mask may be the photo itself" with scenarios {
 test "a mask of another size is refused, with both sizes" with scenarios {
   (width, height) = each((2, 3), (3, 3), (4, 2), (3, 1))
   with_tool(() => {
-    write_file("photo.ppm", small_photo)
     write_file("mask.ppm", ppm.encode(:plain, samples.painted(width, height, 1, (_, _) => [1; 3])))
-    expect run_command("photo.ppm -o done.ppm --mask mask.ppm")
-      == refusal(1, "mask.ppm: the mask is {width}x{height}, but the photo is 3x2")
-    expect read_file("done.ppm") is none
+    expect_refused(
+      "small.ppm -o done.ppm --mask mask.ppm",
+      refusal(1, "mask.ppm: the mask is {width}x{height}, but the photo is 3x2"),
+    )
   })
 }
 
@@ -195,13 +201,14 @@ test "an option that's given, even at its default, replaces just its own measure
     ("--size 2", "--strength 4.00 --curve 40,100,20", 16),
     ("--strength 4", "--size 1.0 --curve 40,100,20", 16),
     ("--curve 60,100,40", "--size 1.0 --strength 4.00", 16),
-    ("--mask mask.ppm --size 4 --strength 4", "--curve 40,100,20", 32),
+    ("--mask feathered.ppm --size 4 --strength 4", "--curve 40,100,20", 32),
     ("--size 3 --curve 1,2,3", "--strength 4.00", 24),
     ("--strength 9 --curve 60,100,40", "--size 1.0", 16),
   )
-  with_scan(() => {
-    expect run_command("photo.ppm -o done.ppm --match scan.ppm {given}") == matched(printed, side)
-    expect run_command("photo.ppm -o typed.ppm {printed} {given}") == success(side)
+  with_tool(() => {
+    expect run_command("small.ppm -o done.ppm --match checkers.ppm {given}")
+      == matched(printed, side)
+    expect run_command("small.ppm -o typed.ppm {printed} {given}") == success(side)
     expect read_file("done.ppm") == read_file("typed.ppm")
   })
 }
@@ -219,7 +226,7 @@ test "a scan can match itself, past its detail, shading, color, clipping and edg
   })
 
   with_tool(() => {
-    write_file("scan.ppm", ppm.encode(:raw, mixed))
+    write_raw("scan.ppm", mixed)
     expect run_command("scan.ppm -o done.ppm --match scan.ppm --size 1")
       == matched("--strength 2.40 --curve 74,100,48", 16)
   })
@@ -230,8 +237,8 @@ test "typing the printed settings gives the very same file" with scenarios {
   ramp = samples.painted(96, 32, 65535, (x, _) => [u16(8000 + 500 * x); 3])
   grainy = grain.add(ramp, Film { size, strength: size, curve: curve.print_film, seed: 5 })
   with_tool(() => {
-    write_file("ramp.ppm", ppm.encode(:raw, ramp))
-    write_file("scan.ppm", ppm.encode(:raw, grainy))
+    write_raw("ramp.ppm", ramp)
+    write_raw("scan.ppm", grainy)
     [settings, shift] = run_command("ramp.ppm -o done.ppm --match scan.ppm").stdout.lines()
       else panic("two lines are printed")
     expect run_command("ramp.ppm -o typed.ppm {settings.trim_prefix("matched: ")}")
@@ -244,17 +251,18 @@ test "a scan with no grain is refused, even if the strength is given" with scena
   (name, given) = (each("shaded.ppm", "in.ppm"), each("--seed 0", "--strength 4"))
   with_tool(() => {
     shaded = samples.painted(32, 32, 125, (x, y) => [u16(40 + x + y); 3])
-    write_file("shaded.ppm", ppm.encode(:raw, shaded))
-    expect run_command("in.ppm -o out.ppm --match {name} {given}")
-      == refusal(1, "the scan has no grain to match")
-    expect read_file("out.ppm") is none
+    write_raw("shaded.ppm", shaded)
+    expect_refused(
+      "in.ppm -o out.ppm --match {name} {given}",
+      refusal(1, "the scan has no grain to match"),
+    )
   })
 }
 
 test "--match is refused if all three settings are given" with scenarios {
-  with_scan(() => {
+  with_tool(() => {
     outcome =
-      run_command("in.ppm -o out.ppm --match scan.ppm --size 2 --strength 4 --curve 60,100,40")
+      run_command("in.ppm -o out.ppm --match checkers.ppm --size 2 --strength 4 --curve 60,100,40")
     expect outcome.exit_code == 2 and outcome.stdout == ""
     expect outcome.stderr.contains("--match has nothing to measure")
     expect read_file("out.ppm") is none
@@ -262,11 +270,15 @@ test "--match is refused if all three settings are given" with scenarios {
 }
 
 test "a run that's refused prints no settings, though the scan has grain" with scenarios {
-  with_scan(() => {
-    expect run_command("in.ppm -o out.ppm --match scan.ppm --mask mask.ppm")
-      == refusal(1, "mask.ppm: the mask is 3x2, but the photo is 18x18")
-    expect run_command("in.ppm -o no/out.ppm --match scan.ppm")
-      == refusal(2, "\"no/out.ppm\": no such file or folder")
+  with_tool(() => {
+    expect_refused(
+      "in.ppm -o out.ppm --match checkers.ppm --mask feathered.ppm",
+      refusal(1, "feathered.ppm: the mask is 3x2, but the photo is 18x18"),
+    )
+    expect_refused(
+      "in.ppm -o no/out.ppm --match checkers.ppm",
+      refusal(2, "\"no/out.ppm\": no such file or folder"),
+    )
   })
 }
 
@@ -295,7 +307,7 @@ test "each channel is converted to the nearest level, and the file keeps its for
 test "grain is added first, in the photo's own levels" with scenarios {
   max_value: MaxValue = each(1, 255, 65535)
   with_tool(() => {
-    write_file("raw.ppm", ppm.encode(:raw, samples.speckled(30, 26, 1000, 1)))
+    write_raw("raw.ppm", samples.speckled(30, 26, 1000, 1))
     expect run_command("raw.ppm -o own.ppm") == success(16)
     expect run_command("raw.ppm -o lab.ppm --max-value {max_value}").exit_code == 0
     expect saved_photo("lab.ppm") == depth.convert(saved_photo("own.ppm"), max_value)
@@ -344,10 +356,10 @@ test "the photo's own maximum value changes nothing" with scenarios {
 }
 
 test "a scan is matched in its own levels, even if it's the photo" with scenarios {
-  name = each("photo.ppm", "scan.ppm")
-  with_scan(() => {
-    [settings, _] = run_command("{name} -o lab.ppm --match scan.ppm --max-value 3").stdout.lines()
-      else panic("two lines are printed")
+  name = each("small.ppm", "checkers.ppm")
+  with_tool(() => {
+    outcome = run_command("{name} -o lab.ppm --match checkers.ppm --max-value 3")
+    [settings, _] = outcome.stdout.lines() else panic("two lines are printed")
     expect settings == "matched: --size 1.0 --strength 4.00 --curve 40,100,20"
   })
 }
@@ -379,22 +391,25 @@ test "an option that's out of range is refused by name" with scenarios {
 test "a size that's too small, isn't a number or is missing is told what a size can be"
     with scenarios {
   with_tool(() => {
-    expect run_command("in.ppm -o out.ppm --size {each("0.5", "2,5", "nan")}")
-      == refusal(2, "--size: has to be a number of pixels, 1 or more (see --help)")
-    expect run_command("in.ppm -o out.ppm --size --seed 1")
-      == refusal(2, "--size needs a value after it: a number of pixels, 1 or more (see --help)")
+    expect_refused(
+      "in.ppm -o out.ppm --size {each("0.5", "2,5", "nan")}",
+      refusal(2, "--size: has to be a number of pixels, 1 or more (see --help)"),
+    )
+    expect_refused(
+      "in.ppm -o out.ppm --size --seed 1",
+      refusal(2, "--size needs a value after it: a number of pixels, 1 or more (see --help)"),
+    )
   })
 }
 
 test "every size is either used, or refused with \"1 or more\"" with scenarios {
   joiner = each(" ", "=")
   with_tool(() => {
-    write_file("photo.ppm", small_photo)
     for sign in ["", "-", "+"] {
       for start in ["0", "1", "2", ".", "inf", "nan", "x"] {
         for end in ["", ".5", ",5", "e-8", "e999", "px"] {
           size = "{sign}{start}{end}"
-          outcome = run_command("photo.ppm -o out.ppm --size{joiner}{size}")
+          outcome = run_command("small.ppm -o out.ppm --size{joiner}{size}")
           if size.to_float() is some(pixels) and pixels >= 1.0 {
             expect outcome.exit_code == 0
           } else {
@@ -408,30 +423,28 @@ test "every size is either used, or refused with \"1 or more\"" with scenarios {
 
 test "a photo that's missing or invalid is reported, and nothing is saved" with scenarios {
   with_tool(() => {
-    write_file("short.ppm", "P3 2 1 255 0 0 0")
-    expect run_command("x -o out.ppm") == refusal(2, "\"x\": no such file or folder")
-    expect run_command("short.ppm -o out.ppm")
-      == refusal(1, "short.ppm: it has too few pixels for its width and height")
-    expect read_file("out.ppm") is none
+    expect_refused("x -o out.ppm", refusal(2, "\"x\": no such file or folder"))
+    expect_refused(
+      "short.ppm -o out.ppm",
+      refusal(1, "short.ppm: it has too few pixels for its width and height"),
+    )
   })
 }
 
 test "a mask or a scan that's missing or invalid is named, and nothing is saved" with scenarios {
   option = each("--mask", "--match")
   with_tool(() => {
-    write_file("short.ppm", "P3 2 1 255 0 0 0")
-    expect run_command("in.ppm -o out.ppm {option} x")
-      == refusal(2, "\"x\": no such file or folder")
-    expect run_command("in.ppm -o out.ppm {option} short.ppm")
-      == refusal(1, "short.ppm: it has too few pixels for its width and height")
-    expect read_file("out.ppm") is none
+    expect_refused("in.ppm -o out.ppm {option} x", refusal(2, "\"x\": no such file or folder"))
+    expect_refused(
+      "in.ppm -o out.ppm {option} short.ppm",
+      refusal(1, "short.ppm: it has too few pixels for its width and height"),
+    )
   })
 }
 
 test "a photo that can't be saved is reported, and no shift is printed" with scenarios {
   with_tool(() => {
-    expect run_command("in.ppm -o no/out.ppm")
-      == refusal(2, "\"no/out.ppm\": no such file or folder")
+    expect_refused("in.ppm -o no/out.ppm", refusal(2, "\"no/out.ppm\": no such file or folder"))
   })
 }
 
@@ -446,23 +459,20 @@ test "of several reasons to refuse, the first is given, and no file changes" wit
     ),
     ("in.ppm -o in.ppm --match {hidden_name}", rename_first(hidden_name)),
     ("in.ppm -o in.ppm --mask in.ppm", refusal(2, "--out names the input photo")),
-    ("in.ppm -o both.ppm --match both.ppm --mask both.ppm", refusal(2, "--out names the mask")),
+    ("in.ppm -o small.ppm --match small.ppm --mask small.ppm", refusal(2, "--out names the mask")),
     (
       "in.ppm -o new.ppm --mask long.ppm",
       refusal(1, "long.ppm: it has more data than its width and height call for"),
     ),
     (
-      "in.ppm -o new.ppm --mask both.ppm --match long.ppm",
-      refusal(1, "both.ppm: the mask is 3x2, but the photo is 18x18"),
+      "in.ppm -o new.ppm --mask small.ppm --match long.ppm",
+      refusal(1, "small.ppm: the mask is 3x2, but the photo is 18x18"),
     ),
   )
   with_tool(() => {
     write_file(hidden_name, small_photo)
-    write_file("both.ppm", small_photo)
     write_file("long.ppm", "P6\n1 1\n255\nabc\n")
-    before = main_host().edit_disk(disk => copy disk.files)
-    expect run_command(arguments) == wanted
-    expect main_host().edit_disk(disk => disk.files == before)
+    expect_refused(arguments, wanted)
   })
 }
 
@@ -470,8 +480,7 @@ test "of several reasons to refuse, the first is given, and no file changes" wit
 
 test "the original is never overwritten" with scenarios {
   with_tool(() => {
-    expect run_command("in.ppm -o ./in.ppm") == refusal(2, "--out names the input photo")
-    expect read_file("in.ppm") == flat_gray
+    expect_refused("in.ppm -o ./in.ppm", refusal(2, "--out names the input photo"))
   })
 }
 
@@ -479,9 +488,7 @@ test "the mask and the scan are never overwritten" with scenarios {
   (option, what) = each(("--mask", "mask"), ("--match", "scan"))
   with_tool(() => {
     write_file("mine.ppm", flat_gray)
-    expect run_command("in.ppm -o ./mine.ppm {option} mine.ppm")
-      == refusal(2, "--out names the {what}")
-    expect read_file("mine.ppm") == flat_gray
+    expect_refused("in.ppm -o ./mine.ppm {option} mine.ppm", refusal(2, "--out names the {what}"))
   })
 }
 
@@ -496,9 +503,7 @@ test "the hidden file of an unfinished save is refused, and kept" with scenarios
   inputs = each(hidden_name, "in.ppm --mask {hidden_name}")
   with_tool(() => {
     write_file(hidden_name, flat_gray)
-    outcome = run_command("{inputs} -o out.ppm")
-    expect read_file(hidden_name) == flat_gray
-    expect outcome == rename_first(hidden_name) and read_file("out.ppm") is none
+    expect_refused("{inputs} -o out.ppm", rename_first(hidden_name))
   })
 }
 
@@ -506,6 +511,7 @@ test "the hidden file of an unfinished save is refused, and kept" with scenarios
 test "whatever a save leaves behind is refused as an input, and kept" with scenarios {
   inputs = each("", "in.ppm --mask", "in.ppm --match")
   with_tool(() => {
+    known = all_files()
     var left_behind = 0
     for changes in 0..8 {
       // The disk fails from some point on, so the save can't clean up either.
@@ -513,10 +519,8 @@ test "whatever a save leaves behind is refused as an input, and kept" with scena
       _ = run_command("in.ppm -o out.ppm")
       main_host().edit_disk(disk => disk.failing_changes.clear())
 
-      before = main_host().edit_disk(disk => copy disk.files)
-      for name in before.keys().filter(name => name != "in.ppm" and name != "out.ppm") {
-        expect run_command("{inputs} {name} -o out.ppm".trim()) == rename_first(name)
-        expect main_host().edit_disk(disk => disk.files == before)
+      for name in all_files().keys().filter(name => not known.has(name) and name != "out.ppm") {
+        expect_refused("{inputs} {name} -o out.ppm".trim(), rename_first(name))
         left_behind += 1
       }
     }
