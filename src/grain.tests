@@ -18,6 +18,18 @@ fn added_deviation(level: u16, film: Film, max_value: MaxValue = 255) -> F64 {
   spread(add(flat(level, max_value), film).rows.flat_map(row => row), 1, level)
 }
 
+// Grain is random, so a deviation that's measured may be this share above or below the one wanted.
+const tolerance = 0.07
+
+// Where no grain is wanted, there has to be none at all.
+fn expect_near(measured: F64, wanted: F64) {
+  if wanted == 0.0 {
+    expect measured == 0.0
+  } else {
+    expect 1.0 - tolerance < measured / wanted < 1.0 + tolerance
+  }
+}
+
 // The mean difference between the pixels in these columns and those to their left, in levels.
 fn roughness(photo: Image, columns: [Int]) -> F64 {
   total = photo.rows.sum(row => columns.sum(x => (Int(row[x][1]) - row[x - 1][1]).abs()))
@@ -65,6 +77,29 @@ fn expect_rules(before: Image, after: Image, side: Int) {
   expect shifts.all((_, shift) => shift == 0)
 }
 
+// The standard deviation that the options ask for at one pixel, in levels, before any fading.
+fn asked_deviation(photo: Image, film: Film, x: Int, y: Int) -> F64 {
+  around = photo.rows[max(y - 2, 0)..min(y + 3, photo.height)].flat_map(
+    row => row[max(x - 2, 0)..min(x + 3, photo.width)]
+  )
+  full = F64(photo.max_value)
+  luminance = around.sum(pixel => color.of(pixel).brightness_in_levels()) / F64(around.size) / full
+  full * film.strength / 100.0 * film.curve.share_at(luminance)
+}
+
+// No channel moves more than 3.25 times the deviation that's asked for at its pixel, to the nearest
+// level. `coverage` gives the share of that deviation that each pixel gets.
+fn expect_limited(before: Image, after: Image, film: Film, coverage: fn(Int, Int) -> F64) {
+  for y, row in after.rows {
+    for x, pixel in row {
+      limit = (3.25 * coverage(x, y) * asked_deviation(before, film, x, y) + 1e-6).round()
+      for channel, was in before.rows[y][x] {
+        expect (F64(pixel[channel]) - F64(was)).abs() <= limit
+      }
+    }
+  }
+}
+
 test "the rules hold for any photo and any film" (
   width: SmallLength,
   height: SmallLength,
@@ -90,13 +125,13 @@ test "the strength is the grain's standard deviation, at any size and depth" {
   film = Film { ..usual, size: each(1.0, 2.0, 4.0), strength: each(2.0, 10.0) }
   max_value: MaxValue = each(255, 65535)
   percent = 100.0 * added_deviation(u16(max_value / 2), film, max_value) / F64(max_value)
-  expect 0.93 < percent / film.strength < 1.07
+  expect_near(percent, film.strength)
 }
 
 test "the curve sets the grain of each tone" {
   film = Film { ..usual, curve: Curve { shadows: 25.0, midtones: 50.0, highlights: 100.0 } }
   (level, share) = each((40, 0.25), (128, 0.5), (215, 1.0))
-  expect 0.93 < added_deviation(u16(level), film) / (0.04 * 255.0 * share) < 1.07
+  expect_near(added_deviation(u16(level), film), 0.04 * 255.0 * share)
 }
 
 test "the shadows, midtones and highlights of one photo each get their own grain" {
@@ -112,7 +147,7 @@ test "the shadows, midtones and highlights of one photo each get their own grain
       inside = grainy.rows[64 * row + 2..64 * row + 62].flat_map(
         pixels => pixels[64 * column + 2..64 * column + 62]
       )
-      expect 0.93 < spread(inside, 1, level) / (0.04 * 65535.0 * share) < 1.07
+      expect_near(spread(inside, 1, level), 0.04 * 65535.0 * share)
     }
   }
 }
@@ -123,7 +158,7 @@ test "a color's tone is its luminance, and not the level of each channel" {
   expect add(blue, film).rows == blue.rows
 
   green = add(samples.painted(96, 96, 255, (_, _) => [30, 200, 30]), film)
-  expect 0.93 < spread(green.rows.flat_map(row => row), each(0, 2), 30) / (0.04 * 255.0) < 1.07
+  expect_near(spread(green.rows.flat_map(row => row), each(0, 2), 30), 0.04 * 255.0)
 }
 
 test "a bright spot in the shadows brings grain to exactly the 5x5 pixels around it" {
@@ -154,14 +189,14 @@ test "grain fades near 0 and the maximum, so it leaves no flat spots there" {
   level: u16 = each(500, 2000, 63534, 65034)
   pixels = add(flat(level, 65535), usual).rows.flat_map(row => row)
   room = min(level, 65534 - level)
-  expect 0.93 < spread(pixels, 1, level) / (0.4 * F64(room)) < 1.07
+  expect_near(spread(pixels, 1, level), 0.4 * F64(room))
   expect pixels.count(pixel => pixel[1] is 0 | 65534) < pixels.size / 100
 }
 
 test "a channel that's near an end fades without the others" {
   orange = add(samples.painted(96, 96, 65535, (_, _) => [65034, 32768, 1000]), usual)
   (channel, level, wanted) = each((0, 65034, 200.0), (1, 32768, 2621.0), (2, 1000, 400.0))
-  expect 0.93 < spread(orange.rows.flat_map(row => row), channel, u16(level)) / wanted < 1.07
+  expect_near(spread(orange.rows.flat_map(row => row), channel, u16(level)), wanted)
 }
 
 test "mid-gray gets no more grain than a strength of 20 gives" {
@@ -218,16 +253,6 @@ test "a speck in a print's white border gets no more grain than the picture does
   expect 95 <= grainy.rows[192][64][1] <= 161
 }
 
-// The standard deviation that the options ask for at one pixel, in levels, before any fading.
-fn asked_deviation(photo: Image, film: Film, x: Int, y: Int) -> F64 {
-  around = photo.rows[max(y - 2, 0)..min(y + 3, photo.height)].flat_map(
-    row => row[max(x - 2, 0)..min(x + 3, photo.width)]
-  )
-  full = F64(photo.max_value)
-  luminance = around.sum(pixel => color.of(pixel).brightness_in_levels()) / F64(around.size) / full
-  full * film.strength / 100.0 * film.curve.share_at(luminance)
-}
-
 test "no channel moves more than 3.25 times the deviation that's asked for at its pixel" (
   width: SmallLength,
   height: SmallLength,
@@ -235,14 +260,7 @@ test "no channel moves more than 3.25 times the deviation that's asked for at it
   film: Film,
 ) {
   photo = samples.marked(width, height, max_value, film.seed)
-  for y, row in add(photo, film).rows {
-    for x, pixel in row {
-      limit = (3.25 * asked_deviation(photo, film, x, y) + 1e-6).round()
-      for channel, was in photo.rows[y][x] {
-        expect (F64(pixel[channel]) - F64(was)).abs() <= limit
-      }
-    }
-  }
+  expect_limited(photo, add(photo, film), film, (_, _) => 1.0)
 }
 
 // The totals would hold without this, but balancing would then flatten the grain to keep them.
@@ -306,15 +324,9 @@ test "with any mask the rules hold, and no pixel moves more than its coverage al
   painting = samples.marked(width, height, white, film.seed +% 1)
   grainy = add(photo, film, :painted(Frozen.of(painting)))
   expect_rules(photo, grainy, film.region_side())
-  for y, row in grainy.rows {
-    for x, pixel in row {
-      coverage = color.of(painting.rows[y][x]).brightness_in_levels() / F64(white)
-      limit = (3.25 * coverage * asked_deviation(photo, film, x, y) + 1e-6).round()
-      for channel, was in photo.rows[y][x] {
-        expect (F64(pixel[channel]) - F64(was)).abs() <= limit
-      }
-    }
-  }
+  expect_limited(photo, grainy, film, (x, y) => {
+    color.of(painting.rows[y][x]).brightness_in_levels() / F64(white)
+  })
 }
 
 test "coverage multiplies the deviation, even where the grain has already faded" {
@@ -328,7 +340,7 @@ test "coverage multiplies the deviation, even where the grain has already faded"
     columns = List.filled_by(19, stripe => 5 * stripe + quarters)
     measured = spread(grainy.rows.flat_map(row => columns.map(x => row[x])), 1, u16(level))
     wanted = full_deviation * F64(quarters) / 4.0
-    expect 0.93 * wanted <= measured <= 1.07 * wanted
+    expect_near(measured, wanted)
   }
 }
 
