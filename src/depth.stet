@@ -4,7 +4,7 @@ import ./image { Image, MaxValue }
 
 // The exact value, was * to / from, is at most half a level below `level` and less than half above
 // it. The exception is a highlight that this would clip.
-pub spec fn is_converted_level(was: Int, level: Int, from: Int, to: Int) -> Bool {
+spec fn is_converted_level(was: Int, level: Int, from: Int, to: Int) -> Bool {
   if was < from and 2 * was * to >= (2 * to - 1) * from {
     level == to - 1
   } else {

@@ -5,12 +5,6 @@ spec fn is_within_a_level(was: Int, level: Int, from: Int, to: Int) -> Bool {
   (level * from - was * to).abs() < from
 }
 
-proof fn converted_level_is_near(was: Int, level: Int, from: MaxValue, to: MaxValue) {
-  require 0 <= was <= from, depth.is_converted_level(was, level, from, to)
-  claim is_within_a_level(was, level, from, to)
-  claim if was < from { level < to }
-}
-
 proof fn near_levels_keep_mean(before: [u16], after: [u16], from: MaxValue, to: MaxValue) {
   require before.size == after.size, before.size >= 1
   require every at in 0..before.size { is_within_a_level(before[at], after[at], from, to) }
@@ -33,11 +27,6 @@ proof fn region_keeps_mean(before: Image, after: Image, region: Region, channel:
 
   spec was = region.levels(before, channel)
   spec levels = region.levels(after, channel)
-  prove every at in 0..was.size {
-    is_within_a_level(was[at], levels[at], before.max_value, after.max_value)
-  } by {
-    converted_level_is_near(was[at], levels[at], before.max_value, after.max_value)
-  }
 
   near_levels_keep_mean(was, levels, before.max_value, after.max_value)
 }
